@@ -1,0 +1,54 @@
+// Who is calling, and which rows they may reach. A statement takes each table from one of these
+// functions, so a handler can't forget whose the rows are.
+
+import json { Json }
+import keys
+import sql { Row }
+import server/auth
+import server/http { SignedIn, Staff }
+import server/tables
+
+// ## Callers
+
+// In order of rank, since the library knows a role by its number.
+pub type Role = member | editor | admin
+pub Role is Json
+pub Role is Row
+
+pub type Member = SignedIn<Text>
+pub type Admin = Staff<Text>
+
+// The first migration adds this member.
+const admin_id: Str = "1"
+
+data TokenOwner is Row { id: Int, role: Role }
+
+// The admin's token is a setting. Every other is stored, as its hash.
+pub fn sign_in(request: http.SignInRequest, admin_token: keys.Key) -> auth.SignIn<Text> {
+  proof = auth.verify_key("ADMIN_TOKEN", request.bearer(), admin_token) catch e {
+    return auth.key_unavailable(e)
+  }
+
+  if proof is not none {
+    return auth.by_proof_lookup(proof, _ => :found(copy admin_id, Int(Role.admin)))
+  }
+
+  auth.by_hash(request.bearer(), hash => {
+    owner = Members.whole().find_by_token<TokenOwner>("token_hash", hash) else return :unknown
+    :found("{owner.id}", Int(owner.role))
+  })
+}
+
+// ## Members
+
+pub type Members {}
+pub data Profile is Json, Row { id: Int, name: Text, role: Role }
+
+Members is tables.Unowned {
+  name = "member"
+  Public = Profile
+}
+
+pub fn members_for_admin(admin: Admin) -> sql.Writable<Members, sql.Everyone> {
+  Members.whole().for_staff(admin)
+}

@@ -1,0 +1,24 @@
+import keys
+import server/scenarios { anonymous }
+import ./scenes { admin, join, server_keys, with_server }
+
+with scenarios, Keys, keys.KeyChecks = server_keys()
+
+test "only the admin adds members" {
+  with_server(() => {
+    body = `{"name":"cy","role":"editor"}`
+    expect anonymous().post("/members", body).status() == 401
+    expect join("ann").post("/members", body).status() == 403
+    expect join("ed", "editor").post("/members", body).status() == 403
+    expect admin().post("/members", body).status() == 201
+  })
+}
+
+test "a member needs a name of their own, and can't be a second admin" {
+  with_server(() => {
+    _ = join("ann")
+    expect admin().post("/members", `{"name":" Ann","role":"member"}`).status() == 409
+    expect admin().post("/members", `{"name":" ","role":"member"}`).status() == 400
+    expect admin().post("/members", `{"name":"bo","role":"admin"}`).status() == 400
+  })
+}
