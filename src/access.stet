@@ -49,6 +49,8 @@ Members is tables.Unowned {
   Public = Profile
 }
 
+pub fn profiles() -> sql.Rows<Profile> { Members.readable() }
+
 pub fn members_for_admin(admin: Admin) -> sql.Writable<Members, sql.Everyone> {
   Members.whole().for_staff(admin)
 }

@@ -1,6 +1,6 @@
 import keys
 import server/scenarios { anonymous }
-import ./scenes { admin, join, server_keys, with_server }
+import ./scenes { admin, join, server_keys, with_server, with_token }
 
 with scenarios, Keys, keys.KeyChecks = server_keys()
 
@@ -20,5 +20,17 @@ test "a member needs a name of their own, and can't be a second admin" {
     expect admin().post("/members", `{"name":" Ann","role":"member"}`).status() == 409
     expect admin().post("/members", `{"name":" ","role":"member"}`).status() == 400
     expect admin().post("/members", `{"name":"bo","role":"admin"}`).status() == 400
+  })
+}
+
+test "only the admin replaces a token, and that ends the last one" {
+  with_server(() => {
+    (ann, ed) = (join("ann"), join("ed", "editor"))
+    expect ed.post("/members/2/token", "").status() == 403
+    expect admin().post("/members/1/token", "").status() == 404
+
+    ann_again = with_token("ann", admin().post("/members/2/token", "").text_at("token"))
+    expect ann.get("/members").status() == 401
+    expect ann_again.get("/members").json_at("items.1") == `{"id":2,"name":"ann","role":"member"}`
   })
 }

@@ -1,0 +1,12 @@
+// Inputs that several routes take.
+import unicode
+import server/owned
+
+pub const page_size = 100
+
+// A list's `after` and `limit`, from the query string.
+pub type Paging = owned.Wanted<page_size>
+
+pub type Line = Text
+  where not unicode.trim(it).is_empty() and it.char_count() <= 200,
+    "must have 1 to 200 characters, and not be blank"
