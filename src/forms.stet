@@ -2,7 +2,7 @@
 import json { Json }
 import sql { Row }
 
-part proofs/reduction
+part proofs/reduction, proofs/uniqueness
 
 pub const max_coefficient = 1_000_000_000
 
@@ -80,6 +80,43 @@ pub spec fn turns_into(f: ExactForm, m: Matrix, g: ExactForm) -> Bool {
     and g.a == value(f, m.p, m.r)
     and g.b == 2 * f.a * m.p * m.q + f.b * (m.p * m.s + m.q * m.r) + 2 * f.c * m.r * m.s
     and g.c == value(f, m.q, m.s)
+}
+
+pub spec fn are_equivalent(f: Form, g: Form) -> Bool {
+  any m: Matrix { turns_into(f.exact(), m, g.exact()) }
+}
+
+// The catalog neither splits one class into two entries, nor merges two classes into one.
+pub proof fn reduction_decides_equivalence(f: Form, g: Form) {
+  claim (reduce(f).reduced == reduce(g).reduced) == are_equivalent(f, g)
+
+  (first, second) = (reduce(f), reduce(g))
+  prove if first.reduced == second.reduced { are_equivalent(f, g) } by {
+    matching_forms_are_equivalent(first, second)
+  }
+
+  prove every m: Matrix {
+    if turns_into(f.exact(), m, g.exact()) { first.reduced == second.reduced }
+  } by {
+    equivalent_forms_match(first, m, second)
+  }
+}
+
+// `turns_into` compares coefficients, and this says that it means what it should.
+pub proof fn substitution_keeps_values(f: ExactForm, m: Matrix, g: ExactForm, x: Int, y: Int) {
+  require turns_into(f, m, g)
+  claim value(f, m.p * x + m.q * y, m.r * x + m.s * y) == value(g, x, y)
+}
+
+// Form's test of its coefficients accepts just the forms that are positive except at the origin.
+pub proof fn definite_means_positive(f: ExactForm, x: Int, y: Int) {
+  claim if is_definite(f) and (x != 0 or y != 0) { value(f, x, y) > 0 }
+  claim if not is_definite(f) {
+    value(f, 1, 0) <= 0 or (f.a != 0 and value(f, -f.b, 2 * f.a) <= 0)
+  }
+
+  completing_the_square(f, x, y)
+  completing_the_square(f, -f.b, 2 * f.a)
 }
 
 // ## Reduction

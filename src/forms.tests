@@ -65,3 +65,19 @@ test "a form that isn't positive definite, or is oversized, can't be read" {
   )
   expect json.try_decode<Form>(text) is none
 }
+
+type Small = Int where -30 <= it <= 30
+type Rewrite = shear(Small) | turn
+
+test "a form reduces the same however it's rewritten" (first: Form, rewrites: List<Rewrite>) {
+  var a = Int(first.a), b = Int(first.b), c = Int(first.c)
+  for rewrite in rewrites {
+    (a, b, c) = match rewrite {
+      :shear(k) => (a, b + 2 * a * k, a * k * k + b * k + c)
+      :turn => (c, -b, a)
+    }
+
+    if b.abs() > max_coefficient or c > max_coefficient { return }
+    expect reduce(Form { a, b, c }).reduced == reduce(first).reduced
+  }
+}
