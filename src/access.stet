@@ -18,6 +18,10 @@ pub Role is Row
 pub type Member = SignedIn<Text>
 pub type Admin = Staff<Text>
 
+pub fn id_of(member: Member) -> Int {
+  member.id.to_int() else panic("sign_in only returns the id of a member's row")
+}
+
 // The first migration adds this member.
 const admin_id: Str = "1"
 
@@ -53,4 +57,23 @@ pub fn profiles() -> sql.Rows<Profile> { Members.readable() }
 
 pub fn members_for_admin(admin: Admin) -> sql.Writable<Members, sql.Everyone> {
   Members.whole().for_staff(admin)
+}
+
+// ## Entries and submissions
+// The whole group reads these. An entry is nobody's, and only its author changes a submission.
+
+pub type Entries {}
+Entries is tables.Shared { name = "entry" }
+
+pub type Submissions {}
+Submissions is tables.Shared { name = "submission" }
+
+pub fn entries() -> sql.Rows<Entries> { Entries.rows().read_only() }
+
+pub fn entries_to_add() -> sql.Writable<Entries, sql.Everyone> { Entries.rows() }
+
+pub fn submissions() -> sql.Rows<Submissions> { Submissions.rows().read_only() }
+
+pub fn own_submissions(member: Member) -> sql.Writable<Submissions, sql.Everyone> {
+  Submissions.rows().restrict_to("member_id = {id_of(member)}")
 }

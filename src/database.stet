@@ -1,5 +1,6 @@
 // The tables, and the rules that the database keeps whichever route writes to them.
 import server/db
+import server/db_rules
 import server/idempotency_sql
 
 pub type Migrations {}
@@ -23,5 +24,62 @@ pub Migrations is db.Schema {
         insert into member (name, name_key, role) values ('admin', 'admin', 'admin')
         """,
     ),
+    db.step(
+      "create_entry",
+      """
+        create table entry (
+          id bigserial primary key,
+          reduced_a bigint not null,
+          reduced_b bigint not null,
+          reduced_c bigint not null,
+          discriminant bigint not null
+            generated always as (reduced_b * reduced_b - 4 * reduced_a * reduced_c) stored,
+          constraint entry_is_reduced check (
+            -reduced_a < reduced_b and reduced_b <= reduced_a and reduced_a <= reduced_c
+            and (reduced_a < reduced_c or reduced_b >= 0)),
+          constraint one_entry_per_class unique (reduced_a, reduced_b, reduced_c));
+        create index entry_by_discriminant on entry (discriminant, id)
+        """,
+    ),
+    db_rules.on_update("entry_is_final", "entry", "false"),
+    db.step(
+      "create_submission",
+      """
+        create table submission (
+          id bigserial primary key,
+          entry_id bigint not null references entry,
+          member_id bigint not null references member,
+          a bigint not null, b bigint not null, c bigint not null,
+          p bigint not null, q bigint not null, r bigint not null, s bigint not null,
+          submitted_at timestamptz not null default now(),
+          withdrawn_at timestamptz,
+          constraint determinant_is_one check (p * s - q * r = 1));
+        create index submission_by_entry on submission (entry_id, id);
+        create index submission_by_member on submission (member_id, id)
+        """,
+    ),
+    db_rules.on_insert(
+      "submission_fits_its_entry",
+      "submission",
+      """
+        exists (
+          select 1 from entry where entry.id = new.entry_id
+          and new.a = reduced_a::numeric * new.p * new.p + reduced_b::numeric * new.p * new.r
+            + reduced_c::numeric * new.r * new.r
+          and new.b = 2 * reduced_a::numeric * new.p * new.q + 2 * reduced_c::numeric * new.r * new.s
+            + reduced_b::numeric * (new.p * new.s + new.q * new.r)
+          and new.c = reduced_a::numeric * new.q * new.q + reduced_b::numeric * new.q * new.s
+            + reduced_c::numeric * new.s * new.s)
+        """,
+    ),
+    db_rules.on_update(
+      "submitted_form_is_final",
+      "submission",
+      """
+        (new.entry_id, new.member_id, new.a, new.b, new.c, new.p, new.q, new.r, new.s)
+          = (old.entry_id, old.member_id, old.a, old.b, old.c, old.p, old.q, old.r, old.s)
+        """,
+    ),
+    db_rules.on_delete("submission_is_kept", "submission", "false"),
   ]
 }

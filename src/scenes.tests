@@ -2,8 +2,9 @@
 // and clock.
 import json
 import keys { FakeKeys }
+import sql
 import server/db { Schema }
-import server/scenarios { TestClient, as_user }
+import server/scenarios { Reply, TestClient, as_user }
 import server/test_db
 import ./database
 import ./main
@@ -26,4 +27,17 @@ pub fn admin() -> TestClient { with_token("admin", admin_token) }
 pub fn join(name: Str, role: Str = "member") -> TestClient {
   body = json.object().put("name", name).put("role", role).finish()
   with_token(name, admin().post("/members", body).text_at("token"))
+}
+
+pub fn submit(member: TestClient, a: Int, b: Int, c: Int) -> Reply {
+  member.post("/submissions", json.object().put("a", a).put("b", b).put("c", c).finish())
+}
+
+// Goes around the server, to try a rule that no route should be able to break.
+pub fn breaks(rule: Str, statement: sql.Statement) -> Bool {
+  with db.Pool = db.new_pool(), db.Db = test_db.of_scene() {
+    db.transaction(tx => tx.execute(statement)) catch e { return "{e.detail()}".contains(rule) }
+  }
+
+  false
 }

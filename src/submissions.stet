@@ -1,0 +1,76 @@
+// A submission is one member's version of a form. It's filed under the entry for its reduced form.
+import error
+import format
+import json { Json }
+import sql { Row }
+import server/db { Page, Tx }
+import server/http { Created }
+import server/row
+import server/verbs { Verbs }
+import ./access { Member }
+import ./forms { Form, ReducedForm, Reduction }
+import ./inputs { Paging }
+
+pub fn add_routes(edit router: http.Router<Text>) {
+  router.change("POST /submissions", add_submission)
+  router.read("GET /submissions", list_own)
+  router.query("GET /submissions/:id", show)
+}
+
+pub data Submission is Row {
+  id: Int,
+  entry_id: Int,
+  member_id: Int,
+  reduction: format.Flat<Reduction>,
+  submitted_at: Moment,
+  withdrawn_at: Moment?,
+}
+
+pub Submission is Json { writes_null = true }
+
+pub fn all() -> sql.Rows<Submission> {
+  """
+    select submission.*, entry.reduced_a, entry.reduced_b, entry.reduced_c
+    from {access.submissions()} join {access.entries()} on entry.id = submission.entry_id
+    """
+}
+
+pub fn find(edit tx: Tx, id: Int) -> Submission { error.found(tx.find<Submission>(all(), id)) }
+
+fn add_submission(member: Member, edit tx: Tx, form: Form) -> Created<Submission> {
+  reduction = forms.reduce(form)
+  entry_id = entry_for(edit tx, reduction.reduced)
+  m = reduction.substitution
+  id = row.required(tx.execute_one<Int>("""
+    insert into {access.own_submissions(member)} (entry_id, member_id, a, b, c, p, q, r, s)
+    values (
+      {entry_id}, {access.id_of(member)}, {form.a}, {form.b}, {form.c}, {m.p}, {m.q}, {m.r}, {m.s})
+    returning id
+    """))
+
+  Created(find(edit tx, id))
+}
+
+pub fn find_entry(edit tx: Tx, reduced: ReducedForm) -> Int? {
+  tx.one<Int>("""
+    select id from {access.entries()}
+    where reduced_a = {reduced.a} and reduced_b = {reduced.b} and reduced_c = {reduced.c}
+    """)
+}
+
+// If another transaction adds the same entry meanwhile, this one is run again and finds it.
+fn entry_for(edit tx: Tx, reduced: ReducedForm) -> Int {
+  added = tx.execute_one<Int>("""
+    insert into {access.entries_to_add()} (reduced_a, reduced_b, reduced_c)
+    values ({reduced.a}, {reduced.b}, {reduced.c})
+    on conflict (reduced_a, reduced_b, reduced_c) do nothing returning id
+    """)
+
+  added else row.required(find_entry(edit tx, reduced))
+}
+
+fn list_own(member: Member, paging: Paging) -> Page<Submission> {
+  db.page<Submission>(all().where("member_id = {access.id_of(member)}"), "id", paging.page())
+}
+
+fn show(_: Member, edit tx: Tx, id: Int) -> Submission { find(edit tx, id) }

@@ -1,0 +1,71 @@
+import keys
+import tasks
+import server/scenarios { anonymous }
+import server/test_db
+import ./scenes { breaks, join, server_keys, submit, with_server }
+
+with scenarios, Keys, keys.KeyChecks = server_keys()
+
+test "equivalent forms share an entry, and others don't" {
+  with_server(() => {
+    (ann, bo) = (join("ann"), join("bo"))
+    first = submit(ann, 2, 1, 3)
+    same = submit(bo, 6, 5, 2)
+    mirror = submit(bo, 2, -1, 3)
+    expect same.json_at("form") == `{"a":6,"b":5,"c":2}`
+    expect same.json_at("reduced") == `{"a":2,"b":-1,"c":3}`
+    expect same.json_at("substitution") == `{"p":1,"q":1,"r":-1,"s":0}`
+    expect same.int_at("entry_id") == mirror.int_at("entry_id")
+    expect same.int_at("entry_id") != first.int_at("entry_id")
+
+    expect ann.get("/submissions/{same.int_at("id")}").body == same.body
+    expect ann.get("/submissions").int_at("items.size") == 1
+    expect anonymous().get("/submissions/{same.int_at("id")}").status() == 401
+  })
+}
+
+test "a form is refused unless it's positive definite and within the limit" {
+  with_server(() => {
+    ann = join("ann")
+    for (a, b, c) in [(1, 2, 1), (-1, 0, -1), (1, 0, 1_000_000_001), (1, Int.min_value(), 1)] {
+      expect submit(ann, a, b, c).status() == 400
+    }
+
+    expect test_db.rows("select id from entry").is_empty()
+    expect submit(ann, 1_000_000_000, -1_000_000_000, 1_000_000_000).status() == 201
+  })
+}
+
+test "members who submit one class at once all get the same entry" {
+  with_server(() => {
+    members = [join("ann"), join("bo"), join("cy"), join("di")]
+    entries = tasks.map_index(4, k => submit(members[k], 1, 2 * k, k * k + 1).int_at("entry_id"))
+    expect entries.all(id => id == entries[0])
+  })
+}
+
+test "a retry doesn't submit twice, even if a reply is lost" {
+  with_server(() => {
+    ann = join("ann").with_header("idempotency-key", "k")
+    _ = simulate(only: [:lost_reply], () => submit(ann, 1, 0, 1))
+    expect submit(ann, 1, 0, 1).status() == 201
+    expect ann.get("/submissions").int_at("items.size") == 1
+  })
+}
+
+const add_entry: Sql = "insert into entry (reduced_a, reduced_b, reduced_c)"
+const add_row: Sql = "insert into submission (entry_id, member_id, a, b, c, p, q, r, s)"
+
+test "the database refuses to split an entry, or to misfile a submission" {
+  with_server(() => {
+    ann = join("ann")
+    _ = (submit(ann, 1, 0, 1), submit(ann, 1, 0, 2))
+    expect breaks("one_entry_per_class", "{add_entry} values (1, 0, 1)")
+    expect breaks("entry_is_reduced", "{add_entry} values (1, 2, 2)")
+    expect breaks("entry_is_final", "update entry set reduced_c = 5 where id = 1")
+    expect breaks("submission_fits_its_entry", "{add_row} values (1, 2, 1, 0, 2, 1, 0, 0, 1)")
+    expect breaks("determinant_is_one", "{add_row} values (1, 2, 1, 0, 1, 0, 1, 1, 0)")
+    expect breaks("submitted_form_is_final", "update submission set entry_id = 2")
+    expect breaks("submission_is_kept", "delete from submission")
+  })
+}
