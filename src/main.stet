@@ -10,12 +10,14 @@ import server/db { Db, Tx }
 import server/http
 import ./access { Role }
 import ./database
+import ./entries
 import ./members
 import ./submissions
 
 fn add_routes(edit router: http.Router<Text>) {
   members.add_routes(edit router)
   submissions.add_routes(edit router)
+  entries.add_routes(edit router)
   router.health("/healthz", () => true)
 }
 

@@ -1,0 +1,83 @@
+// An entry is one class of equivalent forms, and gathers all that the group has on it.
+import error
+import format
+import json { Json }
+import sql { Row }
+import server/db { Page, PageRequest, Tx }
+import server/http
+import server/verbs { Verbs }
+import ./access { Member, Profile }
+import ./forms { Form, ReducedForm, Reduction }
+import ./inputs { Paging, page_size }
+import ./submissions { Submission }
+
+pub fn add_routes(edit router: http.Router<Text>) {
+  router.query("GET /lookup", look_up)
+  router.read("GET /entries", list_entries)
+  router.query("GET /entries/:id", show)
+  router.query("GET /entries/:id/versions", list_versions)
+  router.query("GET /entries/:id/contributors", list_contributors)
+}
+
+// A discriminant is sent in quotes, since many JSON readers would round a large one.
+data Entry is Json, Row { id: Int, reduced: ReducedForm, discriminant: json.QuotedInt }
+
+pub fn find(edit tx: Tx, id: Int) -> Entry { error.found(tx.find<Entry>(access.entries(), id)) }
+
+data Lookup { entry_id: Int?, reduction: format.Flat<Reduction> }
+Lookup is Json { writes_null = true }
+
+data Asked is http.Query { form: format.Flat<Form> }
+
+// Reduces a form and finds its entry, without submitting it.
+fn look_up(_: Member, edit tx: Tx, asked: Asked) -> Lookup {
+  reduction = forms.reduce(asked.form.value)
+  Lookup {
+    entry_id: submissions.find_entry(edit tx, reduction.reduced),
+    reduction: format.Flat(reduction),
+  }
+}
+
+data Filter is http.Query { discriminant: Int? = none }
+
+fn list_entries(_: Member, filter: Filter, paging: Paging) -> Page<Entry> {
+  var rows = access.entries()
+  if filter.discriminant is some(wanted) { rows = rows.where("discriminant = {wanted}") }
+  db.page<Entry>(rows, "id", paging.page())
+}
+
+// An entry with the first page of each of its lists. Each list has a route for the other pages.
+data Gathered is Json {
+  entry: format.Flat<Entry>,
+  versions: Page<Submission>,
+  contributors: Page<Profile>,
+}
+
+fn show(_: Member, edit tx: Tx, id: Int) -> Gathered {
+  entry = find(edit tx, id)
+  first = PageRequest { limit: page_size }
+  Gathered {
+    entry: format.Flat(entry),
+    versions: versions_of(edit tx, id, first),
+    contributors: contributors_of(edit tx, id, first),
+  }
+}
+
+fn list_versions(_: Member, edit tx: Tx, id: Int, paging: Paging) -> Page<Submission> {
+  versions_of(edit tx, find(edit tx, id).id, paging.page())
+}
+
+fn list_contributors(_: Member, edit tx: Tx, id: Int, paging: Paging) -> Page<Profile> {
+  contributors_of(edit tx, find(edit tx, id).id, paging.page())
+}
+
+fn versions_of(edit tx: Tx, entry_id: Int, wanted: PageRequest) -> Page<Submission> {
+  tx.page<Submission>(submissions.all().where("entry_id = {entry_id}"), "id", wanted)
+}
+
+fn contributors_of(edit tx: Tx, entry_id: Int, wanted: PageRequest) -> Page<Profile> {
+  rows = access.profiles().where(
+    "id in (select submission.member_id from {access.submissions()} where submission.entry_id = {entry_id})"
+  )
+  tx.page<Profile>(rows, "id", wanted)
+}

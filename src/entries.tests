@@ -1,0 +1,49 @@
+import keys
+import server/scenarios
+import ./scenes { join, server_keys, submit, with_server }
+
+with scenarios, Keys, keys.KeyChecks = server_keys()
+
+test "an entry gathers its versions, and names each contributor once" {
+  with_server(() => {
+    (ann, bo, cy) = (join("ann"), join("bo"), join("cy"))
+    _ = (submit(ann, 1, 0, 1), submit(bo, 10, 34, 29), submit(ann, 2, 2, 1), submit(cy, 1, 0, 2))
+
+    entry = cy.get("/entries/1")
+    expect entry.json_at("reduced") == `{"a":1,"b":0,"c":1}`
+    expect entry.json_at("discriminant") == `"-4"`
+    expect entry.int_at("versions.items.size") == 3
+    expect entry.json_at("versions.items.1.form") == `{"a":10,"b":34,"c":29}`
+    expect entry.json_at("contributors.items")
+      == `[{"id":2,"name":"ann","role":"member"},{"id":3,"name":"bo","role":"member"}]`
+    expect cy.get("/entries/1/contributors").body == entry.json_at("contributors")
+
+    next = cy.get("/entries/1/versions?limit=2").text_at("next")
+    expect cy.get("/entries/1/versions?after={next}").int_at("items.0.id") == 3
+    expect cy.get("/entries/99").status() == 404 and cy.get("/entries/99/versions").status() == 404
+  })
+}
+
+test "entries can be found by discriminant" {
+  with_server(() => {
+    ann = join("ann")
+    _ = (submit(ann, 1, 1, 6), submit(ann, 2, 1, 3), submit(ann, 1, 0, 1))
+    expect ann.get("/entries").int_at("items.size") == 3
+    expect ann.get("/entries?discriminant=-23").int_at("items.size") == 2
+  })
+}
+
+test "a lookup finds a form's entry, and saves nothing" {
+  with_server(() => {
+    ann = join("ann")
+    _ = submit(ann, 1, 0, 1)
+    expect ann.get("/lookup?a=458&b=214&c=25").int_at("entry_id") == 1
+
+    missing = ann.get("/lookup?a=3&b=1&c=2")
+    expect missing.json_at("entry_id") == "null"
+    expect missing.json_at("reduced") == `{"a":2,"b":-1,"c":3}`
+    expect ann.get("/lookup?a=1&b=2&c=1").status() == 400
+    expect ann.get("/lookup?a=1&b=0&c=1000000001").status() == 400
+    expect ann.get("/entries").int_at("items.size") == 1
+  })
+}
