@@ -1,6 +1,7 @@
 // Who is calling, and which rows they may reach. A statement takes each table from one of these
 // functions, so a handler can't forget whose the rows are.
 
+import error
 import json { Json }
 import keys
 import sql { Row }
@@ -20,6 +21,10 @@ pub type Admin = Staff<Text>
 
 pub fn id_of(member: Member) -> Int {
   member.id.to_int() else panic("sign_in only returns the id of a member's row")
+}
+
+pub fn not_yours() -> error.Error {
+  error.forbidden("That's another member's.", code: "not_yours")
 }
 
 // The first migration adds this member.
@@ -73,6 +78,9 @@ pub fn entries() -> sql.Rows<Entries> { Entries.rows().read_only() }
 pub fn entries_to_add() -> sql.Writable<Entries, sql.Everyone> { Entries.rows() }
 
 pub fn submissions() -> sql.Rows<Submissions> { Submissions.rows().read_only() }
+
+// Those that haven't been withdrawn. An entry gathers only these, and what's attached to them.
+pub fn live_submissions() -> sql.Rows<Submissions> { submissions().where("withdrawn_at is null") }
 
 pub fn own_submissions(member: Member) -> sql.Writable<Submissions, sql.Everyone> {
   Submissions.rows().restrict_to("member_id = {id_of(member)}")

@@ -72,12 +72,12 @@ fn list_contributors(_: Member, edit tx: Tx, id: Int, paging: Paging) -> Page<Pr
 }
 
 fn versions_of(edit tx: Tx, entry_id: Int, wanted: PageRequest) -> Page<Submission> {
-  tx.page<Submission>(submissions.all().where("entry_id = {entry_id}"), "id", wanted)
+  rows = submissions.all().where("entry_id = {entry_id} and withdrawn_at is null")
+  tx.page<Submission>(rows, "id", wanted)
 }
 
 fn contributors_of(edit tx: Tx, entry_id: Int, wanted: PageRequest) -> Page<Profile> {
-  rows = access.profiles().where(
-    "id in (select submission.member_id from {access.submissions()} where submission.entry_id = {entry_id})"
-  )
+  live = access.live_submissions().where("entry_id = {entry_id}")
+  rows = access.profiles().where("id in (select submission.member_id from {live})")
   tx.page<Profile>(rows, "id", wanted)
 }

@@ -33,6 +33,10 @@ pub fn submit(member: TestClient, a: Int, b: Int, c: Int) -> Reply {
   member.post("/submissions", json.object().put("a", a).put("b", b).put("c", c).finish())
 }
 
+pub fn withdraw(member: TestClient, submission_id: Int) -> Reply {
+  member.post("/submissions/{submission_id}/withdrawal", "")
+}
+
 // Goes around the server, to try a rule that no route should be able to break.
 pub fn breaks(rule: Str, statement: sql.Statement) -> Bool {
   with db.Pool = db.new_pool(), db.Db = test_db.of_scene() {

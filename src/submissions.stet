@@ -15,6 +15,7 @@ pub fn add_routes(edit router: http.Router<Text>) {
   router.change("POST /submissions", add_submission)
   router.read("GET /submissions", list_own)
   router.query("GET /submissions/:id", show)
+  router.change("POST /submissions/:id/withdrawal", withdraw_submission)
 }
 
 pub data Submission is Row {
@@ -74,3 +75,13 @@ fn list_own(member: Member, paging: Paging) -> Page<Submission> {
 }
 
 fn show(_: Member, edit tx: Tx, id: Int) -> Submission { find(edit tx, id) }
+
+// The row stays, so that whatever refers to it still can. Withdrawing it again changes nothing.
+fn withdraw_submission(member: Member, edit tx: Tx, id: Int) -> Submission {
+  if find(edit tx, id).member_id != access.id_of(member) { fail access.not_yours() }
+  tx.execute("""
+    update {access.own_submissions(member)} set withdrawn_at = now()
+    where id = {id} and withdrawn_at is null
+    """)
+  find(edit tx, id)
+}

@@ -1,8 +1,8 @@
 import keys
 import tasks
-import server/scenarios { anonymous }
+import server/scenarios { anonymous, wait }
 import server/test_db
-import ./scenes { breaks, join, server_keys, submit, with_server }
+import ./scenes { admin, breaks, join, server_keys, submit, with_server, withdraw }
 
 with scenarios, Keys, keys.KeyChecks = server_keys()
 
@@ -50,6 +50,37 @@ test "a retry doesn't submit twice, even if a reply is lost" {
     _ = simulate(only: [:lost_reply], () => submit(ann, 1, 0, 1))
     expect submit(ann, 1, 0, 1).status() == 201
     expect ann.get("/submissions").int_at("items.size") == 1
+  })
+}
+
+test "only its author withdraws a submission, and only once" {
+  with_server(() => {
+    ann = join("ann")
+    id = submit(ann, 2, 2, 1).int_at("id")
+    for other in [join("bo"), join("ed", "editor"), admin()] {
+      expect withdraw(other, id).status() == 403
+    }
+
+    expect ann.get("/submissions/{id}").json_at("withdrawn_at") == "null"
+    first = withdraw(ann, id)
+    expect first.is_time_near("withdrawn_at", 0s)
+    wait(1m)
+    expect withdraw(ann, id).body == first.body
+  })
+}
+
+test "a withdrawn submission leaves its entry, which keeps its place" {
+  with_server(() => {
+    (ann, bo) = (join("ann"), join("bo"))
+    (hers, his) = (submit(ann, 2, 2, 1).int_at("id"), submit(bo, 1, 0, 1).int_at("id"))
+    _ = withdraw(ann, hers)
+    entry = bo.get("/entries/1")
+    expect entry.int_at("versions.items.size") == 1 and entry.int_at("versions.items.0.id") == his
+    expect not entry.contains("ann")
+
+    _ = withdraw(bo, his)
+    expect bo.get("/entries/1").int_at("versions.items.size") == 0
+    expect submit(ann, 10, 34, 29).int_at("entry_id") == 1
   })
 }
 
