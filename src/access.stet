@@ -7,6 +7,7 @@ import keys
 import sql { Row }
 import server/auth
 import server/http { SignedIn, Staff }
+import server/row_ids
 import server/tables
 
 // ## Callers
@@ -84,4 +85,23 @@ pub fn live_submissions() -> sql.Rows<Submissions> { submissions().where("withdr
 
 pub fn own_submissions(member: Member) -> sql.Writable<Submissions, sql.Everyone> {
   Submissions.rows().restrict_to("member_id = {id_of(member)}")
+}
+
+// ## Examples
+// The whole group reads these, and the submission's author changes them.
+
+pub type Examples {}
+Examples is tables.Shared { name = "example" }
+
+// A reply that has a row's text needs its `Id`, so that it isn't repeated once the row is deleted.
+pub Examples is row_ids.Table {
+  Key = Int
+  fn column() -> row_ids.Column { Examples.whole().ids_in("id") }
+}
+
+pub fn examples() -> sql.Rows<Examples> { Examples.rows().read_only() }
+
+pub fn own_examples(member: Member) -> sql.Writable<Examples, sql.Everyone> {
+  Examples.rows()
+    .restrict_to("submission_id in (select submission.id from {own_submissions(member)})")
 }

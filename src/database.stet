@@ -81,5 +81,34 @@ pub Migrations is db.Schema {
         """,
     ),
     db_rules.on_delete("submission_is_kept", "submission", "false"),
+    db.step(
+      "create_example",
+      """
+        create table example (
+          id bigserial primary key,
+          submission_id bigint not null references submission,
+          x bigint not null, y bigint not null,
+          reduced_x bigint not null, reduced_y bigint not null,
+          value numeric not null,
+          comment text);
+        create index example_by_submission on example (submission_id, id)
+        """,
+    ),
+    db_rules.on_insert(
+      "example_keeps_its_value",
+      "example",
+      """
+        exists (
+          select 1 from submission join entry on entry.id = submission.entry_id
+          where submission.id = new.submission_id
+          and new.value = submission.a::numeric * new.x * new.x
+            + submission.b::numeric * new.x * new.y
+            + submission.c::numeric * new.y * new.y
+          and new.value = entry.reduced_a::numeric * new.reduced_x * new.reduced_x
+            + entry.reduced_b::numeric * new.reduced_x * new.reduced_y
+            + entry.reduced_c::numeric * new.reduced_y * new.reduced_y)
+        """,
+    ),
+    db_rules.on_update("example_is_final", "example", "false"),
   ]
 }

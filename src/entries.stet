@@ -7,6 +7,7 @@ import server/db { Page, PageRequest, Tx }
 import server/http
 import server/verbs { Verbs }
 import ./access { Member, Profile }
+import ./examples { Example }
 import ./forms { Form, ReducedForm, Reduction }
 import ./inputs { Paging, page_size }
 import ./submissions { Submission }
@@ -17,6 +18,7 @@ pub fn add_routes(edit router: http.Router<Text>) {
   router.query("GET /entries/:id", show)
   router.query("GET /entries/:id/versions", list_versions)
   router.query("GET /entries/:id/contributors", list_contributors)
+  router.query("GET /entries/:id/examples", list_examples)
 }
 
 // A discriminant is sent in quotes, since many JSON readers would round a large one.
@@ -51,6 +53,7 @@ data Gathered is Json {
   entry: format.Flat<Entry>,
   versions: Page<Submission>,
   contributors: Page<Profile>,
+  examples: Page<Example>,
 }
 
 fn show(_: Member, edit tx: Tx, id: Int) -> Gathered {
@@ -60,6 +63,7 @@ fn show(_: Member, edit tx: Tx, id: Int) -> Gathered {
     entry: format.Flat(entry),
     versions: versions_of(edit tx, id, first),
     contributors: contributors_of(edit tx, id, first),
+    examples: examples.of_entry(edit tx, id, first),
   }
 }
 
@@ -69,6 +73,10 @@ fn list_versions(_: Member, edit tx: Tx, id: Int, paging: Paging) -> Page<Submis
 
 fn list_contributors(_: Member, edit tx: Tx, id: Int, paging: Paging) -> Page<Profile> {
   contributors_of(edit tx, find(edit tx, id).id, paging.page())
+}
+
+fn list_examples(_: Member, edit tx: Tx, id: Int, paging: Paging) -> Page<Example> {
+  examples.of_entry(edit tx, find(edit tx, id).id, paging.page())
 }
 
 fn versions_of(edit tx: Tx, entry_id: Int, wanted: PageRequest) -> Page<Submission> {

@@ -2,7 +2,7 @@
 import json { Json }
 import sql { Row }
 
-part proofs/reduction, proofs/uniqueness
+part proofs/reduction, proofs/translation, proofs/uniqueness
 
 pub const max_coefficient = 1_000_000_000
 
@@ -186,4 +186,57 @@ fn Progress.sheared(self) -> Progress {
     current: Form { a, b: new_b, c: new_c },
     back: Substitution { p, q, r: @back.r, s: @back.s },
   }
+}
+
+// ## Examples
+
+pub const max_coordinate = 1_000_000_000
+
+pub type Coordinate = Int where -max_coordinate <= it <= max_coordinate
+
+pub data Point { x: Coordinate, y: Coordinate }
+pub Point is Json
+pub Point is Row
+
+// A translated point is proved to be within this, which even a reader of floats takes exactly.
+const max_reduced_coordinate = 100_000_000_000_000
+
+type ReducedCoordinate = Int where -max_reduced_coordinate <= it <= max_reduced_coordinate
+
+// A point in the reduced form's coordinates.
+pub data ReducedPoint { x: ReducedCoordinate, y: ReducedCoordinate }
+pub ReducedPoint is Json
+
+pub ReducedPoint is Row {
+  x as "reduced_x"
+  y as "reduced_y"
+}
+
+pub fn Form.value_at(self, point: Point) -> i128 {
+  claim result == value(@exact(), point.x, point.y)
+  claim never panics
+
+  Point { x, y } = point
+  i128(@a) * (x * x) + i128(@b) * (x * y) + i128(@c) * (y * y)
+}
+
+pub fn Reduction.translate(self, point: Point) -> ReducedPoint {
+  claim result.x == @substitution.p * point.x + @substitution.q * point.y
+  claim result.y == @substitution.r * point.x + @substitution.s * point.y
+  claim value(@reduced.exact(), result.x, result.y) == value(@form.exact(), point.x, point.y)
+  claim never panics
+
+  m = @substitution
+  (x, y) = (m.p * point.x + m.q * point.y, m.r * point.x + m.s * point.y)
+  proof substitution_keeps_values(@reduced.exact(), m.exact(), @form.exact(), point.x, point.y)
+  proof values_are_bounded(@form, point)
+  proof reduced_coordinates_are_small(@reduced.exact(), x, y)
+  ReducedPoint { x, y }
+}
+
+// Two different examples never become one.
+pub proof fn translation_keeps_points_apart(reduction: Reduction, first: Point, second: Point) {
+  claim if reduction.translate(first) == reduction.translate(second) { first == second }
+
+  only_origin_goes_to_origin(reduction.substitution.exact(), first.x - second.x, first.y - second.y)
 }

@@ -81,3 +81,16 @@ test "a form reduces the same however it's rewritten" (first: Form, rewrites: Li
     expect reduce(Form { a, b, c }).reduced == reduce(first).reduced
   }
 }
+
+test "a translated point gives the same value" (form: Form, point: Point) {
+  reduction = reduce(form)
+  ReducedForm { a, b, c } = reduction.reduced
+  ReducedPoint { x, y } = reduction.translate(point)
+  expect i128(a) * x * x + i128(b) * x * y + i128(c) * y * y == form.value_at(point)
+}
+
+expect reduce(Form { a: 10, b: 34, c: 29 }).translate(Point { x: 0, y: 0 })
+  == ReducedPoint { x: 0, y: 0 }
+
+expect reduce(Form { a: 6, b: 5, c: 2 }).translate(Point { x: 1, y: 2 })
+  == ReducedPoint { x: 3, y: -1 }

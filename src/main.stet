@@ -11,6 +11,7 @@ import server/http
 import ./access { Role }
 import ./database
 import ./entries
+import ./examples
 import ./members
 import ./submissions
 
@@ -18,6 +19,7 @@ fn add_routes(edit router: http.Router<Text>) {
   members.add_routes(edit router)
   submissions.add_routes(edit router)
   entries.add_routes(edit router)
+  examples.add_routes(edit router)
   router.health("/healthz", () => true)
 }
 
@@ -31,7 +33,8 @@ pub fn main() {
     fail config.invalid("ADMIN_TOKEN", "it's under 16 bytes, so it could be guessed")
   }
 
-  http_config = http.Config { max_body: 65_536, staff_role: Int(Role.admin) }
+  // This fits the longest note, even if each of its characters is escaped.
+  http_config = http.Config { max_body: 131_072, staff_role: Int(Role.admin) }
 
   // Check the settings first, since a migration can't be undone.
   http_config.validate(host)

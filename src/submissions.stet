@@ -38,6 +38,26 @@ pub fn all() -> sql.Rows<Submission> {
 
 pub fn find(edit tx: Tx, id: Int) -> Submission { error.found(tx.find<Submission>(all(), id)) }
 
+// Fails if it's been withdrawn, since nothing new may then refer to it.
+pub fn Submission.check_live(self) {
+  if @withdrawn_at is not none {
+    fail error.conflict("That submission has been withdrawn.", code: "withdrawn")
+  }
+}
+
+fn find_own(edit tx: Tx, member: Member, id: Int) -> Submission {
+  submission = find(edit tx, id)
+  if submission.member_id != access.id_of(member) { fail access.not_yours() }
+  submission
+}
+
+// Finds a submission that the member may attach something to.
+pub fn find_to_extend(edit tx: Tx, member: Member, id: Int) -> Submission {
+  submission = find_own(edit tx, member, id)
+  submission.check_live()
+  submission
+}
+
 fn add_submission(member: Member, edit tx: Tx, form: Form) -> Created<Submission> {
   reduction = forms.reduce(form)
   entry_id = entry_for(edit tx, reduction.reduced)
@@ -78,7 +98,7 @@ fn show(_: Member, edit tx: Tx, id: Int) -> Submission { find(edit tx, id) }
 
 // The row stays, so that whatever refers to it still can. Withdrawing it again changes nothing.
 fn withdraw_submission(member: Member, edit tx: Tx, id: Int) -> Submission {
-  if find(edit tx, id).member_id != access.id_of(member) { fail access.not_yours() }
+  _ = find_own(edit tx, member, id)
   tx.execute("""
     update {access.own_submissions(member)} set withdrawn_at = now()
     where id = {id} and withdrawn_at is null
