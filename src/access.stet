@@ -5,6 +5,7 @@ import error
 import json { Json }
 import keys
 import sql { Row }
+import uuid
 import server/auth
 import server/http { SignedIn, Staff }
 import server/row_ids
@@ -104,4 +105,27 @@ pub fn examples() -> sql.Rows<Examples> { Examples.rows().read_only() }
 pub fn own_examples(member: Member) -> sql.Writable<Examples, sql.Everyone> {
   Examples.rows()
     .restrict_to("submission_id in (select submission.id from {own_submissions(member)})")
+}
+
+// ## Notes
+// These two functions are the only ways to a note's text, and neither asks the caller's role.
+
+pub type Notes {}
+
+Notes is tables.Shared {
+  name = "note"
+  fixed = ["visibility"]
+}
+
+pub Notes is row_ids.Table {
+  Key = uuid.Uuid
+  fn column() -> row_ids.Column { Notes.whole().ids_in("id") }
+}
+
+pub fn notes_seen_by(reader: Member) -> sql.Rows<Notes> {
+  Notes.rows().read_only().where("visibility = 'group' or member_id = {id_of(reader)}")
+}
+
+pub fn own_notes(member: Member) -> sql.Writable<Notes, sql.Everyone> {
+  Notes.rows().restrict_to("member_id = {id_of(member)}")
 }

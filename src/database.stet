@@ -110,5 +110,19 @@ pub Migrations is db.Schema {
         """,
     ),
     db_rules.on_update("example_is_final", "example", "false"),
+    db.step(
+      "create_note",
+      """
+        create table note (
+          id uuid primary key,
+          submission_id bigint not null references submission,
+          member_id bigint not null references member,
+          visibility text not null check (visibility in ('private', 'group')),
+          text text not null,
+          written_at timestamptz not null default now());
+        create index note_by_submission on note (submission_id);
+        create index note_by_member on note (member_id, written_at, id)
+        """,
+    ),
   ]
 }

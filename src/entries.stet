@@ -10,6 +10,7 @@ import ./access { Member, Profile }
 import ./examples { Example }
 import ./forms { Form, ReducedForm, Reduction }
 import ./inputs { Paging, page_size }
+import ./notes { Note }
 import ./submissions { Submission }
 
 pub fn add_routes(edit router: http.Router<Text>) {
@@ -19,6 +20,7 @@ pub fn add_routes(edit router: http.Router<Text>) {
   router.query("GET /entries/:id/versions", list_versions)
   router.query("GET /entries/:id/contributors", list_contributors)
   router.query("GET /entries/:id/examples", list_examples)
+  router.query("GET /entries/:id/notes", list_notes)
 }
 
 // A discriminant is sent in quotes, since many JSON readers would round a large one.
@@ -54,9 +56,10 @@ data Gathered is Json {
   versions: Page<Submission>,
   contributors: Page<Profile>,
   examples: Page<Example>,
+  notes: Page<Note>,
 }
 
-fn show(_: Member, edit tx: Tx, id: Int) -> Gathered {
+fn show(member: Member, edit tx: Tx, id: Int) -> Gathered {
   entry = find(edit tx, id)
   first = PageRequest { limit: page_size }
   Gathered {
@@ -64,6 +67,7 @@ fn show(_: Member, edit tx: Tx, id: Int) -> Gathered {
     versions: versions_of(edit tx, id, first),
     contributors: contributors_of(edit tx, id, first),
     examples: examples.of_entry(edit tx, id, first),
+    notes: notes.of_entry(edit tx, member, id, first),
   }
 }
 
@@ -77,6 +81,10 @@ fn list_contributors(_: Member, edit tx: Tx, id: Int, paging: Paging) -> Page<Pr
 
 fn list_examples(_: Member, edit tx: Tx, id: Int, paging: Paging) -> Page<Example> {
   examples.of_entry(edit tx, find(edit tx, id).id, paging.page())
+}
+
+fn list_notes(member: Member, edit tx: Tx, id: Int, paging: Paging) -> Page<Note> {
+  notes.of_entry(edit tx, member, find(edit tx, id).id, paging.page())
 }
 
 fn versions_of(edit tx: Tx, entry_id: Int, wanted: PageRequest) -> Page<Submission> {

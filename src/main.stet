@@ -13,6 +13,7 @@ import ./database
 import ./entries
 import ./examples
 import ./members
+import ./notes
 import ./submissions
 
 fn add_routes(edit router: http.Router<Text>) {
@@ -20,6 +21,7 @@ fn add_routes(edit router: http.Router<Text>) {
   submissions.add_routes(edit router)
   entries.add_routes(edit router)
   examples.add_routes(edit router)
+  notes.add_routes(edit router)
   router.health("/healthz", () => true)
 }
 

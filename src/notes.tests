@@ -1,0 +1,71 @@
+import json
+import keys
+import server/scenarios { Reply, TestClient, wait }
+import server/two_worlds
+import ./scenes { admin, join, server_keys, submit, with_server, withdraw }
+
+with scenarios, Keys, keys.KeyChecks = server_keys()
+
+fn write(member: TestClient, submission_id: Int, visibility: Str, text: Str) -> Reply {
+  body = json.object().put("visibility", visibility).put("text", text).finish()
+  member.post("/submissions/{submission_id}/notes", body)
+}
+
+test "an entry merges the shared notes, and the reader's own private ones" {
+  with_server(() => {
+    (ann, bo) = (join("ann"), join("bo"))
+    _ = (submit(ann, 1, 0, 1), submit(bo, 10, 34, 29), submit(bo, 1, 0, 2))
+    _ = write(ann, 1, "group", "Sums of two squares")
+    wait(1s)
+    _ = (write(bo, 2, "group", "From Cox"), write(bo, 3, "group", "Another class"))
+    _ = write(ann, 1, "private", "A hunch")
+
+    expect ann.get("/entries/1").int_at("notes.items.size") == 3
+    for other in [bo, join("ed", "editor"), admin()] {
+      seen = other.get("/entries/1/notes")
+      expect seen.int_at("items.size") == 2 and seen.text_at("items.1.text") == "From Cox"
+    }
+  })
+}
+
+test "withdrawing takes notes out of the entry, and leaves them with their author" {
+  with_server(() => {
+    (ann, bo) = (join("ann"), join("bo"))
+    _ = (submit(ann, 1, 0, 1), submit(bo, 2, 2, 1))
+    _ = (write(ann, 1, "private", "A hunch"), write(ann, 1, "group", "A remark"), withdraw(ann, 1))
+    expect bo.get("/entries/1/notes").int_at("items.size") == 0
+    expect bo.get("/notes").int_at("items.size") == 0
+    expect ann.get("/notes").int_at("items.size") == 2
+    expect write(ann, 1, "private", "Late").status() == 409
+  })
+}
+
+test "a note has to say who may see it, and only its author deletes it" {
+  with_server(() => {
+    (ann, bo) = (join("ann"), join("bo"))
+    _ = submit(ann, 1, 0, 1)
+    expect ann.post("/submissions/1/notes", `{"text":"A hunch"}`).status() == 400
+    expect write(ann, 1, "group", "é".repeat(10_001)).status() == 400
+    expect write(bo, 1, "group", "Not mine").status() == 403
+
+    id = write(ann, 1, "group", "é".repeat(10_000)).text_at("id")
+    expect bo.delete("/notes/{id}").status() == 404 and ann.delete("/notes/{id}").status() == 204
+    expect ann.get("/notes").int_at("items.size") == 0
+  })
+}
+
+// Every route has to answer the others the same, byte for byte, with the note and without it.
+test "nobody can tell that a private note exists, before or after a withdrawal" {
+  set_time_limit(5m)
+  is_withdrawn = each(false, true)
+  two_worlds.run(with_server, worlds => {
+    (ann, bo, ed) = (join("ann"), join("bo"), join("ed", "editor"))
+    _ = (submit(ann, 1, 0, 1), submit(bo, 2, 2, 1))
+    _ = worlds.secretly(owner: ann, outsiders: [bo, ed], () => write(ann, 1, "private", "A hunch"))
+    _ = (write(bo, 2, "group", "One"), write(bo, 2, "group", "Two"))
+    _ = ed.post("/submissions/1/examples", `{"point":{"x":1,"y":2}}`)
+    _ = bo.post("/submissions/2/examples", `{"point":{"x":1,"y":2}}`)
+    if is_withdrawn { _ = withdraw(ann, 1) }
+    worlds.also_get(["/entries/1/notes?limit=1"])
+  })
+}
