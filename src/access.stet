@@ -25,8 +25,10 @@ pub fn id_of(member: Member) -> Int {
   member.id.to_int() else panic("sign_in only returns the id of a member's row")
 }
 
-pub fn not_yours() -> error.Error {
-  error.forbidden("That's another member's.", code: "not_yours")
+pub fn check_author(member: Member, author_id: Int) {
+  if id_of(member) != author_id {
+    fail error.forbidden("That's another member's.", code: "not_yours")
+  }
 }
 
 // The first migration adds this member.
@@ -128,4 +130,30 @@ pub fn notes_seen_by(reader: Member) -> sql.Rows<Notes> {
 
 pub fn own_notes(member: Member) -> sql.Writable<Notes, sql.Everyone> {
   Notes.rows().restrict_to("member_id = {id_of(member)}")
+}
+
+// ## Drafts
+// The whole group reads these, and a draft's author changes it and its citations.
+
+pub type Drafts {}
+Drafts is tables.Shared { name = "draft" }
+
+pub Drafts is row_ids.Table {
+  Key = Int
+  fn column() -> row_ids.Column { Drafts.whole().ids_in("id") }
+}
+
+pub type Citations {}
+Citations is tables.Shared { name = "citation" }
+
+pub fn drafts() -> sql.Rows<Drafts> { Drafts.rows().read_only() }
+
+pub fn own_drafts(member: Member) -> sql.Writable<Drafts, sql.Everyone> {
+  Drafts.rows().restrict_to("member_id = {id_of(member)}")
+}
+
+pub fn citations() -> sql.Rows<Citations> { Citations.rows().read_only() }
+
+pub fn own_citations(member: Member) -> sql.Writable<Citations, sql.Everyone> {
+  Citations.rows().restrict_to("draft_id in (select draft.id from {own_drafts(member)})")
 }

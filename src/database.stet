@@ -124,5 +124,20 @@ pub Migrations is db.Schema {
         create index note_by_member on note (member_id, written_at, id)
         """,
     ),
+    db.step(
+      "create_draft",
+      """
+        create table draft (
+          id bigserial primary key,
+          member_id bigint not null references member,
+          title text not null);
+        create index draft_by_member on draft (member_id);
+        create table citation (
+          draft_id bigint not null references draft on delete cascade,
+          submission_id bigint not null references submission,
+          primary key (draft_id, submission_id));
+        create index citation_by_submission on citation (submission_id)
+        """,
+    ),
   ]
 }

@@ -7,9 +7,10 @@ import server/db { Page, PageRequest, Tx }
 import server/http
 import server/verbs { Verbs }
 import ./access { Member, Profile }
+import ./drafts { Draft }
 import ./examples { Example }
 import ./forms { Form, ReducedForm, Reduction }
-import ./inputs { Paging, page_size }
+import ./inputs { Paging, first_page }
 import ./notes { Note }
 import ./submissions { Submission }
 
@@ -21,6 +22,7 @@ pub fn add_routes(edit router: http.Router<Text>) {
   router.query("GET /entries/:id/contributors", list_contributors)
   router.query("GET /entries/:id/examples", list_examples)
   router.query("GET /entries/:id/notes", list_notes)
+  router.query("GET /entries/:id/drafts", list_drafts)
 }
 
 // A discriminant is sent in quotes, since many JSON readers would round a large one.
@@ -57,17 +59,18 @@ data Gathered is Json {
   contributors: Page<Profile>,
   examples: Page<Example>,
   notes: Page<Note>,
+  drafts: Page<Draft>,
 }
 
 fn show(member: Member, edit tx: Tx, id: Int) -> Gathered {
   entry = find(edit tx, id)
-  first = PageRequest { limit: page_size }
   Gathered {
     entry: format.Flat(entry),
-    versions: versions_of(edit tx, id, first),
-    contributors: contributors_of(edit tx, id, first),
-    examples: examples.of_entry(edit tx, id, first),
-    notes: notes.of_entry(edit tx, member, id, first),
+    versions: versions_of(edit tx, id, first_page),
+    contributors: contributors_of(edit tx, id, first_page),
+    examples: examples.of_entry(edit tx, id, first_page),
+    notes: notes.of_entry(edit tx, member, id, first_page),
+    drafts: drafts.of_entry(edit tx, id, first_page),
   }
 }
 
@@ -85,6 +88,10 @@ fn list_examples(_: Member, edit tx: Tx, id: Int, paging: Paging) -> Page<Exampl
 
 fn list_notes(member: Member, edit tx: Tx, id: Int, paging: Paging) -> Page<Note> {
   notes.of_entry(edit tx, member, find(edit tx, id).id, paging.page())
+}
+
+fn list_drafts(_: Member, edit tx: Tx, id: Int, paging: Paging) -> Page<Draft> {
+  drafts.of_entry(edit tx, find(edit tx, id).id, paging.page())
 }
 
 fn versions_of(edit tx: Tx, entry_id: Int, wanted: PageRequest) -> Page<Submission> {

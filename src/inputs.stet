@@ -1,8 +1,11 @@
 // Inputs that several routes take.
 import unicode
+import server/db
 import server/owned
 
-pub const page_size = 100
+const page_size = 100
+
+pub const first_page = db.PageRequest { limit: page_size }
 
 // A list's `after` and `limit`, from the query string.
 pub type Paging = owned.Wanted<page_size>

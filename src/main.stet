@@ -10,6 +10,7 @@ import server/db { Db, Tx }
 import server/http
 import ./access { Role }
 import ./database
+import ./drafts
 import ./entries
 import ./examples
 import ./members
@@ -22,6 +23,7 @@ fn add_routes(edit router: http.Router<Text>) {
   entries.add_routes(edit router)
   examples.add_routes(edit router)
   notes.add_routes(edit router)
+  drafts.add_routes(edit router)
   router.health("/healthz", () => true)
 }
 

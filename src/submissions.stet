@@ -47,7 +47,7 @@ pub fn Submission.check_live(self) {
 
 fn find_own(edit tx: Tx, member: Member, id: Int) -> Submission {
   submission = find(edit tx, id)
-  if submission.member_id != access.id_of(member) { fail access.not_yours() }
+  access.check_author(member, submission.member_id)
   submission
 }
 
@@ -79,15 +79,14 @@ pub fn find_entry(edit tx: Tx, reduced: ReducedForm) -> Int? {
     """)
 }
 
-// If another transaction adds the same entry meanwhile, this one is run again and finds it.
+// Looking first saves a duplicate from using up an entry's number. If another transaction adds the
+// same entry meanwhile, the conflict has this one run again, and it then finds that entry.
 fn entry_for(edit tx: Tx, reduced: ReducedForm) -> Int {
-  added = tx.execute_one<Int>("""
+  find_entry(edit tx, reduced) else row.required(tx.execute_one<Int>("""
     insert into {access.entries_to_add()} (reduced_a, reduced_b, reduced_c)
     values ({reduced.a}, {reduced.b}, {reduced.c})
     on conflict (reduced_a, reduced_b, reduced_c) do nothing returning id
-    """)
-
-  added else row.required(find_entry(edit tx, reduced))
+    """))
 }
 
 fn list_own(member: Member, paging: Paging) -> Page<Submission> {
