@@ -157,3 +157,30 @@ pub fn citations() -> sql.Rows<Citations> { Citations.rows().read_only() }
 pub fn own_citations(member: Member) -> sql.Writable<Citations, sql.Everyone> {
   Citations.rows().restrict_to("draft_id in (select draft.id from {own_drafts(member)})")
 }
+
+// ## Collections
+// The whole group reads these, and a collection's author changes it and what it holds.
+
+pub type Collections {}
+Collections is tables.Shared { name = "collection" }
+
+pub Collections is row_ids.Table {
+  Key = Int
+  fn column() -> row_ids.Column { Collections.whole().ids_in("id") }
+}
+
+pub type Collected {}
+Collected is tables.Shared { name = "collected" }
+
+pub fn collections() -> sql.Rows<Collections> { Collections.rows().read_only() }
+
+pub fn own_collections(member: Member) -> sql.Writable<Collections, sql.Everyone> {
+  Collections.rows().restrict_to("member_id = {id_of(member)}")
+}
+
+pub fn collected() -> sql.Rows<Collected> { Collected.rows().read_only() }
+
+pub fn own_collected(member: Member) -> sql.Writable<Collected, sql.Everyone> {
+  own = own_collections(member)
+  Collected.rows().restrict_to("collection_id in (select collection.id from {own})")
+}

@@ -139,5 +139,20 @@ pub Migrations is db.Schema {
         create index citation_by_submission on citation (submission_id)
         """,
     ),
+    db.step(
+      "create_collection",
+      """
+        create table collection (
+          id bigserial primary key,
+          member_id bigint not null references member,
+          title text not null);
+        create index collection_by_member on collection (member_id);
+        create table collected (
+          collection_id bigint not null references collection on delete cascade,
+          entry_id bigint not null references entry,
+          primary key (collection_id, entry_id));
+        create index collected_by_entry on collected (entry_id)
+        """,
+    ),
   ]
 }

@@ -7,6 +7,7 @@ import server/db { Page, PageRequest, Tx }
 import server/http
 import server/verbs { Verbs }
 import ./access { Member, Profile }
+import ./collections { Collection }
 import ./drafts { Draft }
 import ./examples { Example }
 import ./forms { Form, ReducedForm, Reduction }
@@ -23,10 +24,11 @@ pub fn add_routes(edit router: http.Router<Text>) {
   router.query("GET /entries/:id/examples", list_examples)
   router.query("GET /entries/:id/notes", list_notes)
   router.query("GET /entries/:id/drafts", list_drafts)
+  router.query("GET /entries/:id/collections", list_collections)
 }
 
 // A discriminant is sent in quotes, since many JSON readers would round a large one.
-data Entry is Json, Row { id: Int, reduced: ReducedForm, discriminant: json.QuotedInt }
+pub data Entry is Json, Row { id: Int, reduced: ReducedForm, discriminant: json.QuotedInt }
 
 pub fn find(edit tx: Tx, id: Int) -> Entry { error.found(tx.find<Entry>(access.entries(), id)) }
 
@@ -60,6 +62,7 @@ data Gathered is Json {
   examples: Page<Example>,
   notes: Page<Note>,
   drafts: Page<Draft>,
+  collections: Page<Collection>,
 }
 
 fn show(member: Member, edit tx: Tx, id: Int) -> Gathered {
@@ -71,6 +74,7 @@ fn show(member: Member, edit tx: Tx, id: Int) -> Gathered {
     examples: examples.of_entry(edit tx, id, first_page),
     notes: notes.of_entry(edit tx, member, id, first_page),
     drafts: drafts.of_entry(edit tx, id, first_page),
+    collections: collections.of_entry(edit tx, id, first_page),
   }
 }
 
@@ -92,6 +96,10 @@ fn list_notes(member: Member, edit tx: Tx, id: Int, paging: Paging) -> Page<Note
 
 fn list_drafts(_: Member, edit tx: Tx, id: Int, paging: Paging) -> Page<Draft> {
   drafts.of_entry(edit tx, find(edit tx, id).id, paging.page())
+}
+
+fn list_collections(_: Member, edit tx: Tx, id: Int, paging: Paging) -> Page<Collection> {
+  collections.of_entry(edit tx, find(edit tx, id).id, paging.page())
 }
 
 fn versions_of(edit tx: Tx, entry_id: Int, wanted: PageRequest) -> Page<Submission> {

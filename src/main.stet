@@ -9,6 +9,7 @@ import server/config
 import server/db { Db, Tx }
 import server/http
 import ./access { Role }
+import ./collections
 import ./database
 import ./drafts
 import ./entries
@@ -24,6 +25,7 @@ fn add_routes(edit router: http.Router<Text>) {
   examples.add_routes(edit router)
   notes.add_routes(edit router)
   drafts.add_routes(edit router)
+  collections.add_routes(edit router)
   router.health("/healthz", () => true)
 }
 

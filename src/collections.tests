@@ -1,0 +1,46 @@
+import keys
+import server/scenarios { Reply, TestClient }
+import ./scenes { join, server_keys, submit, with_server, withdraw }
+
+with scenarios, Keys, keys.KeyChecks = server_keys()
+
+fn start_collection(member: TestClient) -> Int {
+  member.post("/collections", `{"title":"Favorites"}`).int_at("id")
+}
+
+fn collect(member: TestClient, collection: Int, submitted: Reply) -> Int {
+  member.put("/collections/{collection}/entries/{submitted.int_at("entry_id")}", "").status()
+}
+
+test "collections of differently written forms meet in one entry, and outlast a withdrawal" {
+  with_server(() => {
+    (ann, bo) = (join("ann"), join("bo"))
+    (hers, his) = (start_collection(ann), start_collection(bo))
+    expect collect(ann, hers, submit(ann, 1, 0, 1)) == 204
+    expect collect(ann, hers, submit(ann, 2, 2, 1)) == 204
+    expect collect(bo, his, submit(bo, 10, 34, 29)) == 204
+    _ = (submit(bo, 1, 0, 2), withdraw(ann, 1), withdraw(ann, 2), withdraw(bo, 3))
+
+    expect bo.get("/entries/1").int_at("collections.items.size") == 2
+    expect bo.get("/entries/2/collections").int_at("items.size") == 0
+    expect bo.get("/collections/{hers}").json_at("entries.items")
+      == `[{"id":1,"reduced":{"a":1,"b":0,"c":1},"discriminant":"-4"}]`
+    expect bo.get("/collections").int_at("items.size") == 2
+  })
+}
+
+test "only its author changes a collection" {
+  with_server(() => {
+    (ann, bo) = (join("ann"), join("bo"))
+    (id, first, second) = (start_collection(ann), submit(bo, 1, 0, 1), submit(bo, 1, 0, 2))
+    _ = (collect(ann, id, first), collect(ann, id, second))
+    expect collect(bo, id, first) == 403 and ann.put("/collections/1/entries/9", "").status() == 404
+    expect bo.delete("/collections/1/entries/1").status() == 404
+    expect bo.delete("/collections/1").status() == 404
+
+    expect ann.delete("/collections/1/entries/1").status() == 204
+    expect bo.get("/collections/1/entries").int_at("items.size") == 1
+    expect ann.delete("/collections/1").status() == 204
+    expect bo.get("/entries/2/collections").int_at("items.size") == 0
+  })
+}
