@@ -10,6 +10,7 @@ import server/auth
 import server/http { SignedIn, Staff }
 import server/row_ids
 import server/tables
+import server/verbs
 
 // ## Callers
 
@@ -19,6 +20,7 @@ pub Role is Json
 pub Role is Row
 
 pub type Member = SignedIn<Text>
+pub type Editor = verbs.HasRole<Text, 1>  // An editor or the admin.
 pub type Admin = Staff<Text>
 
 pub fn id_of(member: Member) -> Int {
@@ -183,4 +185,26 @@ pub fn collected() -> sql.Rows<Collected> { Collected.rows().read_only() }
 pub fn own_collected(member: Member) -> sql.Writable<Collected, sql.Everyone> {
   own = own_collections(member)
   Collected.rows().restrict_to("collection_id in (select collection.id from {own})")
+}
+
+// ## Claims
+// The whole group reads these, and the submission's author changes them.
+
+pub type Claims {}
+
+Claims is tables.Shared {
+  name = "claim"
+  fixed = ["submission_id", "property", "value"]
+}
+
+pub Claims is row_ids.Table {
+  Key = Int
+  fn column() -> row_ids.Column { Claims.whole().ids_in("id") }
+}
+
+pub fn claims() -> sql.Rows<Claims> { Claims.rows().read_only() }
+
+pub fn own_claims(member: Member) -> sql.Writable<Claims, sql.Everyone> {
+  own = own_submissions(member)
+  Claims.rows().restrict_to("submission_id in (select submission.id from {own})")
 }

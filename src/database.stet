@@ -154,5 +154,16 @@ pub Migrations is db.Schema {
         create index collected_by_entry on collected (entry_id)
         """,
     ),
+    db.step(
+      "create_claim",
+      """
+        create table claim (
+          id bigserial primary key,
+          submission_id bigint not null references submission,
+          property text not null,
+          value text not null,
+          unique (submission_id, property))
+        """,
+    ),
   ]
 }

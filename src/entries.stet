@@ -7,6 +7,7 @@ import server/db { Page, PageRequest, Tx }
 import server/http
 import server/verbs { Verbs }
 import ./access { Member, Profile }
+import ./claims { Claim }
 import ./collections { Collection }
 import ./drafts { Draft }
 import ./examples { Example }
@@ -25,6 +26,7 @@ pub fn add_routes(edit router: http.Router<Text>) {
   router.query("GET /entries/:id/notes", list_notes)
   router.query("GET /entries/:id/drafts", list_drafts)
   router.query("GET /entries/:id/collections", list_collections)
+  router.query("GET /entries/:id/claims", list_claims)
 }
 
 // A discriminant is sent in quotes, since many JSON readers would round a large one.
@@ -63,6 +65,7 @@ data Gathered is Json {
   notes: Page<Note>,
   drafts: Page<Draft>,
   collections: Page<Collection>,
+  claims: Page<Claim>,
 }
 
 fn show(member: Member, edit tx: Tx, id: Int) -> Gathered {
@@ -75,6 +78,7 @@ fn show(member: Member, edit tx: Tx, id: Int) -> Gathered {
     notes: notes.of_entry(edit tx, member, id, first_page),
     drafts: drafts.of_entry(edit tx, id, first_page),
     collections: collections.of_entry(edit tx, id, first_page),
+    claims: claims.of_entry(edit tx, id, first_page),
   }
 }
 
@@ -100,6 +104,10 @@ fn list_drafts(_: Member, edit tx: Tx, id: Int, paging: Paging) -> Page<Draft> {
 
 fn list_collections(_: Member, edit tx: Tx, id: Int, paging: Paging) -> Page<Collection> {
   collections.of_entry(edit tx, find(edit tx, id).id, paging.page())
+}
+
+fn list_claims(_: Member, edit tx: Tx, id: Int, paging: Paging) -> Page<Claim> {
+  claims.of_entry(edit tx, find(edit tx, id).id, paging.page())
 }
 
 fn versions_of(edit tx: Tx, entry_id: Int, wanted: PageRequest) -> Page<Submission> {

@@ -9,6 +9,7 @@ import server/config
 import server/db { Db, Tx }
 import server/http
 import ./access { Role }
+import ./claims
 import ./collections
 import ./database
 import ./drafts
@@ -26,6 +27,7 @@ fn add_routes(edit router: http.Router<Text>) {
   notes.add_routes(edit router)
   drafts.add_routes(edit router)
   collections.add_routes(edit router)
+  claims.add_routes(edit router)
   router.health("/healthz", () => true)
 }
 

@@ -2,7 +2,7 @@ import json
 import keys
 import server/scenarios { Reply, TestClient, wait }
 import server/two_worlds
-import ./scenes { admin, join, server_keys, submit, with_server, withdraw }
+import ./scenes { admin, join, make_claim, server_keys, submit, with_server, withdraw }
 
 with scenarios, Keys, keys.KeyChecks = server_keys()
 
@@ -56,7 +56,7 @@ test "a note has to say who may see it, and only its author deletes it" {
 
 // Every route has to answer the others the same, byte for byte, with the note and without it.
 test "nobody can tell that a private note exists, before or after a withdrawal" {
-  set_time_limit(5m)
+  set_time_limit(10m)
   is_withdrawn = each(false, true)
   two_worlds.run(with_server, worlds => {
     (ann, bo, ed) = (join("ann"), join("bo"), join("ed", "editor"))
@@ -65,6 +65,7 @@ test "nobody can tell that a private note exists, before or after a withdrawal" 
     _ = (write(bo, 2, "group", "One"), write(bo, 2, "group", "Two"))
     _ = ed.post("/submissions/1/examples", `{"point":{"x":1,"y":2}}`)
     _ = bo.post("/submissions/2/examples", `{"point":{"x":1,"y":2}}`)
+    _ = (make_claim(ed, 1, "order", "2"), make_claim(bo, 2, "order", "1"))
     if is_withdrawn { _ = withdraw(ann, 1) }
     worlds.also_get(["/entries/1/notes?limit=1"])
   })

@@ -37,6 +37,17 @@ pub fn withdraw(member: TestClient, submission_id: Int) -> Reply {
   member.post("/submissions/{submission_id}/withdrawal", "")
 }
 
+pub fn make_claim(member: TestClient, submission_id: Int, property: Str, value: Str) -> Reply {
+  body = json.object().put("property", property).put("value", value).finish()
+  member.post("/submissions/{submission_id}/claims", body)
+}
+
+// The standing of each of an entry's claims, oldest first.
+pub fn standings(reader: TestClient, entry_id: Int) -> List<Text> {
+  page = reader.get("/entries/{entry_id}/claims")
+  List.filled_by(page.int_at("items.size"), i => page.text_at("items.{i}.standing"))
+}
+
 // Goes around the server, to try a rule that no route should be able to break.
 pub fn breaks(rule: Str, statement: sql.Statement) -> Bool {
   with db.Pool = db.new_pool(), db.Db = test_db.of_scene() {

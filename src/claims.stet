@@ -1,0 +1,100 @@
+// A claim gives a value to a property of a submission's whole class, as in "class number" is "3".
+// Claims that give one property of an entry different values conflict, and go to the editors.
+import error
+import json { Json }
+import sql { Row }
+import unicode
+import server/db { Page, PageRequest, Tx }
+import server/http { Created }
+import server/row
+import server/row_ids { Id }
+import server/verbs { Verbs }
+import ./access { Claims, Editor, Member }
+import ./inputs { Line, Paging }
+import ./submissions
+
+pub fn add_routes(edit router: http.Router<Text>) {
+  router.change("POST /submissions/:id/claims", add_claim)
+  router.change("DELETE /claims/:id", delete_claim)
+  router.read("GET /conflicts", list_conflicts)
+}
+
+// A value's case counts, since it may be a formula in which x and X differ.
+pub fn normal_value(typed: Str) -> Text { Text(unicode.trim(typed)).words().list().join(" ") }
+
+pub fn normal_property(typed: Str) -> Text { unicode.name_key(normal_value(typed)) }
+
+expect normal_value(" C2  x\tC2 ") == "C2 x C2"
+expect normal_property("Class  Number ") == "class number"
+
+data Position is Row { entry_id: Int, property: Text, value: Text }
+
+// All that's now held to be true. Conflicts are worked out from this whenever they're read, so no
+// route can forget to open or close one.
+fn positions() -> sql.Rows<Position> {
+  """
+    select submission.entry_id, claim.property, claim.value
+    from {access.claims()} join {access.live_submissions()} on submission.id = claim.submission_id
+    """
+}
+
+type Standing = undisputed | disputed
+Standing is Json
+Standing is Row
+
+pub data Claim is Json, Row {
+  id: Id<Claims>,
+  entry_id: Int,
+  submission_id: Int,
+  member_id: Int,
+  property: Text,
+  value: Text,
+  standing: Standing,
+}
+
+fn live_claims() -> sql.Rows<Claim> {
+  """
+    select claim.*, submission.entry_id, submission.member_id,
+      case
+        when exists (
+          select 1 from {positions()} other
+          where other.entry_id = submission.entry_id and other.property = claim.property
+          and other.value <> claim.value) then 'disputed'
+        else 'undisputed'
+      end as standing
+    from {access.claims()} join {access.live_submissions()} on submission.id = claim.submission_id
+    """
+}
+
+pub fn of_entry(edit tx: Tx, entry_id: Int, wanted: PageRequest) -> Page<Claim> {
+  tx.page<Claim>(live_claims().where("entry_id = {entry_id}"), "id", wanted)
+}
+
+data NewClaim is Json { property: Line, value: Line }
+
+fn add_claim(member: Member, edit tx: Tx, id: Int, new: NewClaim) -> Created<Claim> {
+  _ = submissions.find_to_extend(edit tx, member, id)
+  claim_id = tx.execute_one<Int>("""
+    insert into {access.own_claims(member)} (submission_id, property, value)
+    values ({id}, {normal_property(new.property)}, {normal_value(new.value)})
+    on conflict (submission_id, property) do nothing returning id
+    """)
+    else fail error.conflict("That submission has a claim on that property.", code: "claimed")
+
+  Created(row.required(tx.find<Claim>(live_claims(), claim_id)))
+}
+
+fn delete_claim(member: Member, edit tx: Tx, id: Int) {
+  tx.must_change("delete from {access.own_claims(member)} where id = {id}")
+}
+
+data Conflict is Json, Row { entry_id: Int, property: Text, values: List<Text> }
+
+fn list_conflicts(_: Editor, paging: Paging) -> Page<Conflict> {
+  rows: sql.Rows<Conflict> = """
+    select entry_id, property, array_agg(distinct value order by value) as values
+    from {positions()} held group by entry_id, property having count(distinct value) > 1
+    """
+
+  db.page<Conflict>(rows, "entry_id, property", paging.page())
+}

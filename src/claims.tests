@@ -1,0 +1,58 @@
+import keys
+import tasks
+import server/scenarios
+import ./scenes { join, make_claim, server_keys, standings, submit, with_server, withdraw }
+
+with scenarios, Keys, keys.KeyChecks = server_keys()
+
+test "claims conflict when they give one property of one entry different values" {
+  with_server(() => {
+    (ann, bo, ed) = (join("ann"), join("bo"), join("ed", "editor"))
+    _ = (submit(ann, 2, 1, 3), submit(bo, 3, -1, 2), submit(bo, 1, 0, 1))
+    _ = (make_claim(ann, 1, "order", "3"), make_claim(bo, 2, "Order", " 3"))
+    _ = (make_claim(ann, 1, "class number", "3"), make_claim(bo, 3, "class number", "1"))
+    expect ed.get("/conflicts").json_at("items") == "[]"
+
+    expect make_claim(bo, 2, "Class  Number", "2").text_at("standing") == "disputed"
+    expect ed.get("/conflicts").json_at("items")
+      == `[{"entry_id":1,"property":"class number","values":["2","3"]}]`
+    expect standings(ann, 1) == ["undisputed", "undisputed", "disputed", "disputed"]
+    expect ann.get("/entries/1").int_at("claims.items.size") == 4
+    expect ann.get("/conflicts").status() == 403
+  })
+}
+
+test "a conflict ends when one side is deleted or withdrawn" {
+  with_server(() => {
+    (ann, bo, ed) = (join("ann"), join("bo"), join("ed", "editor"))
+    _ = (submit(ann, 1, 0, 1), submit(bo, 2, 2, 1))
+    _ = (make_claim(ann, 1, "order", "1"), make_claim(bo, 2, "order", "2"))
+    expect ann.delete("/claims/2").status() == 404 and ed.delete("/claims/2").status() == 404
+    if each(true, false) { _ = bo.delete("/claims/2") } else { _ = withdraw(bo, 2) }
+
+    expect ed.get("/conflicts").json_at("items") == "[]"
+    expect standings(ann, 1) == ["undisputed"]
+  })
+}
+
+test "a submission has one claim on a property, from its author" {
+  with_server(() => {
+    (ann, bo) = (join("ann"), join("bo"))
+    _ = (submit(ann, 1, 0, 1), make_claim(ann, 1, "order", "1"))
+    expect make_claim(ann, 1, "ORDER", "2").status() == 409
+    expect make_claim(ann, 1, "genus", " ").status() == 400
+    expect make_claim(bo, 1, "genus", "principal").status() == 403
+  })
+}
+
+test "claims that are made at once still conflict" {
+  with_server(() => {
+    members = [join("ann"), join("bo"), join("cy")]
+    _ = tasks.map_index(3, k => {
+      id = submit(members[k], 1, 2 * k, k * k + 1).int_at("id")
+      make_claim(members[k], id, "order", "{k}")
+    })
+
+    expect join("ed", "editor").get("/conflicts").json_at("items.0.values") == `["0","1","2"]`
+  })
+}
