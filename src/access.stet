@@ -208,3 +208,21 @@ pub fn own_claims(member: Member) -> sql.Writable<Claims, sql.Everyone> {
   own = own_submissions(member)
   Claims.rows().restrict_to("submission_id in (select submission.id from {own})")
 }
+
+// An editor may overrule anyone's claim, but the line above keeps its words as they were.
+pub fn claims_for_editor(_: Editor) -> sql.Writable<Claims, sql.Everyone> { Claims.rows() }
+
+// ## Rulings
+// The whole group reads these, and only editors make them.
+
+pub type Rulings {}
+Rulings is tables.Shared { name = "ruling" }
+
+pub Rulings is row_ids.Table {
+  Key = Int
+  fn column() -> row_ids.Column { Rulings.whole().ids_in("id") }
+}
+
+pub fn rulings() -> sql.Rows<Rulings> { Rulings.rows().read_only() }
+
+pub fn rulings_for_editor(_: Editor) -> sql.Writable<Rulings, sql.Everyone> { Rulings.rows() }

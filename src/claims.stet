@@ -29,16 +29,26 @@ expect normal_property("Class  Number ") == "class number"
 
 data Position is Row { entry_id: Int, property: Text, value: Text }
 
-// All that's now held to be true. Conflicts are worked out from this whenever they're read, so no
-// route can forget to open or close one.
+// All that's now held to be true, by a member or by a ruling. Conflicts are worked out from this
+// whenever they're read, so no route can forget to open or close one.
 fn positions() -> sql.Rows<Position> {
   """
     select submission.entry_id, claim.property, claim.value
     from {access.claims()} join {access.live_submissions()} on submission.id = claim.submission_id
+    where not claim.is_overruled
+    union all
+    select entry_id, property, accepted from {access.rulings()} where is_current
     """
 }
 
-type Standing = undisputed | disputed
+pub fn has_position(edit tx: Tx, entry_id: Int, property: Str) -> Bool {
+  tx.one<Int>("""
+    select 1 from {positions()} held where entry_id = {entry_id} and property = {property} limit 1
+    """)
+    is not none
+}
+
+type Standing = undisputed | disputed | accepted | overruled
 Standing is Json
 Standing is Row
 
@@ -56,6 +66,11 @@ fn live_claims() -> sql.Rows<Claim> {
   """
     select claim.*, submission.entry_id, submission.member_id,
       case
+        when claim.is_overruled then 'overruled'
+        when exists (
+          select 1 from {access.rulings()}
+          where ruling.entry_id = submission.entry_id and ruling.property = claim.property
+          and ruling.is_current and ruling.accepted = claim.value) then 'accepted'
         when exists (
           select 1 from {positions()} other
           where other.entry_id = submission.entry_id and other.property = claim.property

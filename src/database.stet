@@ -165,5 +165,23 @@ pub Migrations is db.Schema {
           unique (submission_id, property))
         """,
     ),
+    db.step(
+      "create_ruling",
+      """
+        create table ruling (
+          id bigserial primary key,
+          entry_id bigint not null references entry,
+          editor_id bigint not null references member,
+          property text not null,
+          accepted text not null,
+          rejected text[] not null,
+          reason text not null,
+          is_current boolean not null default true,
+          ruled_at timestamptz not null default now());
+        create index ruling_by_entry on ruling (entry_id, id);
+        create unique index one_current_ruling on ruling (entry_id, property) where is_current;
+        alter table claim add column is_overruled boolean not null default false
+        """,
+    ),
   ]
 }

@@ -14,6 +14,7 @@ import ./examples { Example }
 import ./forms { Form, ReducedForm, Reduction }
 import ./inputs { Paging, first_page }
 import ./notes { Note }
+import ./rulings { Ruling }
 import ./submissions { Submission }
 
 pub fn add_routes(edit router: http.Router<Text>) {
@@ -27,6 +28,7 @@ pub fn add_routes(edit router: http.Router<Text>) {
   router.query("GET /entries/:id/drafts", list_drafts)
   router.query("GET /entries/:id/collections", list_collections)
   router.query("GET /entries/:id/claims", list_claims)
+  router.query("GET /entries/:id/rulings", list_rulings)
 }
 
 // A discriminant is sent in quotes, since many JSON readers would round a large one.
@@ -66,6 +68,7 @@ data Gathered is Json {
   drafts: Page<Draft>,
   collections: Page<Collection>,
   claims: Page<Claim>,
+  rulings: Page<Ruling>,
 }
 
 fn show(member: Member, edit tx: Tx, id: Int) -> Gathered {
@@ -79,6 +82,7 @@ fn show(member: Member, edit tx: Tx, id: Int) -> Gathered {
     drafts: drafts.of_entry(edit tx, id, first_page),
     collections: collections.of_entry(edit tx, id, first_page),
     claims: claims.of_entry(edit tx, id, first_page),
+    rulings: rulings.of_entry(edit tx, id, first_page),
   }
 }
 
@@ -108,6 +112,10 @@ fn list_collections(_: Member, edit tx: Tx, id: Int, paging: Paging) -> Page<Col
 
 fn list_claims(_: Member, edit tx: Tx, id: Int, paging: Paging) -> Page<Claim> {
   claims.of_entry(edit tx, find(edit tx, id).id, paging.page())
+}
+
+fn list_rulings(_: Member, edit tx: Tx, id: Int, paging: Paging) -> Page<Ruling> {
+  rulings.of_entry(edit tx, find(edit tx, id).id, paging.page())
 }
 
 fn versions_of(edit tx: Tx, entry_id: Int, wanted: PageRequest) -> Page<Submission> {

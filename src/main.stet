@@ -17,6 +17,7 @@ import ./entries
 import ./examples
 import ./members
 import ./notes
+import ./rulings
 import ./submissions
 
 fn add_routes(edit router: http.Router<Text>) {
@@ -28,6 +29,7 @@ fn add_routes(edit router: http.Router<Text>) {
   drafts.add_routes(edit router)
   collections.add_routes(edit router)
   claims.add_routes(edit router)
+  rulings.add_routes(edit router)
   router.health("/healthz", () => true)
 }
 

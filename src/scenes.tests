@@ -42,6 +42,17 @@ pub fn make_claim(member: TestClient, submission_id: Int, property: Str, value: 
   member.post("/submissions/{submission_id}/claims", body)
 }
 
+pub fn rule(
+  editor: TestClient,
+  entry_id: Int,
+  property: Str,
+  accepted: Str,
+  rejected: List<Text>,
+) -> Reply {
+  body = json.object().put("property", property).put("accepted", accepted).put("rejected", rejected)
+  editor.post("/entries/{entry_id}/rulings", body.put("reason", "Checked by hand.").finish())
+}
+
 // The standing of each of an entry's claims, oldest first.
 pub fn standings(reader: TestClient, entry_id: Int) -> List<Text> {
   page = reader.get("/entries/{entry_id}/claims")
@@ -49,9 +60,11 @@ pub fn standings(reader: TestClient, entry_id: Int) -> List<Text> {
 }
 
 // Goes around the server, to try a rule that no route should be able to break.
-pub fn breaks(rule: Str, statement: sql.Statement) -> Bool {
+pub fn breaks(rule_name: Str, statement: sql.Statement) -> Bool {
   with db.Pool = db.new_pool(), db.Db = test_db.of_scene() {
-    db.transaction(tx => tx.execute(statement)) catch e { return "{e.detail()}".contains(rule) }
+    db.transaction(tx => tx.execute(statement)) catch e {
+      return "{e.detail()}".contains(rule_name)
+    }
   }
 
   false

@@ -1,0 +1,72 @@
+import keys
+import tasks
+import server/scenarios { TestClient }
+import ./scenes { join, make_claim, rule, server_keys, standings, submit, with_server, withdraw }
+
+with scenarios, Keys, keys.KeyChecks = server_keys()
+
+// Ann claims that entry 1's order is 1, and Bo that it's 2. Returns them and an editor.
+fn start_dispute() -> (TestClient, TestClient, TestClient) {
+  (ann, bo) = (join("ann"), join("bo"))
+  _ = (submit(ann, 1, 0, 1), submit(bo, 2, 2, 1))
+  _ = (make_claim(ann, 1, "order", "1"), make_claim(bo, 2, "order", "2"))
+  (ann, bo, join("ed", "editor"))
+}
+
+test "an editor's ruling settles a conflict, and a later one can reverse it" {
+  with_server(() => {
+    (ann, bo, ed) = start_dispute()
+    expect rule(bo, 1, "order", "2", ["1"]).status() == 403
+    expect rule(ed, 1, "Order", "1", ["2"]).int_at("editor_id") == 4
+    expect standings(ann, 1) == ["accepted", "overruled"]
+    expect ed.get("/conflicts").json_at("items") == "[]"
+
+    _ = rule(ed, 1, "order", "2", ["1"])
+    expect standings(ann, 1) == ["overruled", "accepted"]
+    entry = ann.get("/entries/1")
+    expect entry.json_at("rulings.items.0.is_current") == "false"
+    expect entry.json_at("rulings.items.1.is_current") == "true"
+  })
+}
+
+test "a claim that the editor hadn't seen stays in conflict" {
+  with_server(() => {
+    (ann, bo, ed) = start_dispute()
+    _ = (submit(bo, 5, 4, 1), make_claim(bo, 3, "order", "3"), rule(ed, 1, "order", "1", ["2"]))
+    expect standings(ann, 1) == ["accepted", "overruled", "disputed"]
+    expect ed.get("/conflicts").json_at("items.0.values") == `["1","3"]`
+  })
+}
+
+test "a new claim against a ruling goes to the editors, even once the winner has withdrawn" {
+  with_server(() => {
+    (ann, bo, ed) = start_dispute()
+    _ = (rule(ed, 1, "order", "1", ["2"]), withdraw(ann, 1), submit(bo, 5, 4, 1))
+    expect make_claim(bo, 3, "order", "2").text_at("standing") == "disputed"
+    expect ed.get("/conflicts").json_at("items.0.values") == `["1","2"]`
+  })
+}
+
+test "a ruling has to make sense" {
+  with_server(() => {
+    (_, _, ed) = start_dispute()
+    expect rule(ed, 1, "order", "1", [" 1"]).status() == 400
+    expect rule(ed, 1, "genus", "1", []).status() == 404
+    expect rule(ed, 9, "order", "1", []).status() == 404
+  })
+}
+
+test "when two editors rule at once, one ruling stands in full" {
+  with_server(() => {
+    (ann, _, ed) = start_dispute()
+    editors = [ed, join("flo", "editor")]
+    statuses = simulate(only: [], () => {
+      tasks.map_index(2, i => rule(editors[i], 1, "order", "{1 + i}", ["{2 - i}"]).status())
+    })
+
+    expect statuses == [201, 201]
+    last = ann.get("/entries/1/rulings").text_at("items.1.accepted")
+    expect standings(ann, 1)
+      == if last == "1" { ["accepted", "overruled"] } else { ["overruled", "accepted"] }
+  })
+}
