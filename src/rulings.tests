@@ -70,3 +70,57 @@ test "when two editors rule at once, one ruling stands in full" {
       == if last == "1" { ["accepted", "overruled"] } else { ["overruled", "accepted"] }
   })
 }
+
+type Value = Int where 1 <= it <= 3
+type Slot = Int where 0 <= it <= 3
+type Step = assert(Value) | retract(Slot) | decide(Value, Value)
+type Steps = List<Step> where it.size <= 12
+
+data Held { submission: Int, value: Int, is_overruled: Bool = false }
+
+test "standings and conflicts agree with a plain model" (steps: Steps) {
+  set_time_limit(5m)
+  with_server(() => {
+    (ann, ed) = (join("ann"), join("ed", "editor"))
+    _ = submit(ann, 1, 0, 1)
+    var held = List<Held>(), accepted: Int? = none
+    for step in steps {
+      match step {
+        :assert(value) => {
+          submission = submit(ann, 2, 2, 1).int_at("id")
+          _ = make_claim(ann, submission, "order", "{value}")
+          held.push(Held { submission, value })
+        }
+        :retract(at) => if at < held.size { _ = withdraw(ann, held.remove(at).submission) }
+        :decide(winner, loser) => {
+          is_sound = winner != loser and (accepted is not none or not held.is_empty())
+          expect (rule(ed, 1, "order", "{winner}", ["{loser}"]).status() == 201) == is_sound
+          if not is_sound { continue }
+          accepted = winner
+          for edit one in held {
+            if one.value == winner { one.is_overruled = false }
+            if one.value == loser { one.is_overruled = true }
+          }
+        }
+      }
+
+      values = [1, 2, 3].filter(value => {
+        accepted == value or held.any(one => one.value == value and not one.is_overruled)
+      })
+
+      conflicts = ed.get("/conflicts")
+      expect conflicts.int_at("items.size") == if values.size > 1 { 1 } else { 0 }
+      if values.size > 1 {
+        expect conflicts.int_at("items.0.values.size") == values.size
+      }
+
+      expect standings(ann, 1) == held.map(one => expected_standing(one, accepted, values.size > 1))
+    }
+  })
+}
+
+fn expected_standing(one: Held, accepted: Int?, is_open: Bool) -> Text {
+  if one.is_overruled { return "overruled" }
+  if accepted == one.value { return "accepted" }
+  if is_open { "disputed" } else { "undisputed" }
+}
