@@ -10,10 +10,16 @@ pub type Coefficient = Int where -max_coefficient <= it <= max_coefficient
 
 // The form ax² + bxy + cy².
 pub data Form { a: Coefficient, b: Coefficient, c: Coefficient }
-  where a > 0 and b * b < 4 * a * c, "must be positive definite, with a > 0 and b² < 4ac"
+  where is_positive_definite(a, b, c), "must be positive definite, with a > 0 and b² < 4ac"
 
 pub Form is Json
 pub Form is Row
+
+fn is_positive_definite(a: Coefficient, b: Coefficient, c: Coefficient) -> Bool {
+  claim result == is_definite(ExactForm { a, b, c })
+
+  a > 0 and b * b < 4 * a * c
+}
 
 // The one form that stands for all those equivalent to it.
 pub data ReducedForm { a: Coefficient, b: Coefficient, c: Coefficient }
