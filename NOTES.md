@@ -22,3 +22,25 @@
 5. Nobody but its author is shown a private note, before or after a withdrawal.
 6. Claims that conflict wait for an editor, and only an editor can overrule one.
 7. Nobody changes or withdraws another member's work.
+
+## Other rules
+- Forms needn't be primitive. (2, 0, 2) and (1, 0, 1) are different entries.
+- A reduced form has -a < b ≤ a ≤ c, and b ≥ 0 if a = c. Mirror images such as (2, 1, 3) and
+  (2, -1, 3) are different entries.
+- Each submission is a version of its own, even if it repeats another's coefficients.
+- Examples, notes and claims go on your own submission. To add to an entry, submit a version of it.
+- An entry's contributors are the members with a version of it that isn't withdrawn.
+- A withdrawal is final. The submission can't be newly cited or added to (409), and the group can
+  still read its form and who sent it. Its author keeps its notes, in `GET /notes`.
+- An entry keeps its number, rulings, citing drafts and collections when all of its versions are
+  withdrawn.
+- A property is compared without regard to case or spacing. A value is compared as text, with each
+  run of spaces as one, so "3" and "three" conflict. A submission has one claim on a property.
+- A claim's `standing` is `undisputed`, `disputed`, `accepted` or `overruled`.
+- A ruling overrules only the claims that are there at the time and whose values it rejects. Any
+  other value is in conflict with it, and so is a rejected one that's claimed again.
+- A ruling may accept a value that nobody claimed, and an editor may rule on their own claim. A
+  later ruling replaces it, and both stay on record.
+- The admin is also an editor. A member's role is fixed, and their name is unique without regard to
+  case. To shut a member out, replace their token.
+- Members are trusted not to fill the database, so there are no quotas.

@@ -1,4 +1,85 @@
 # Shared Quadratic Form Catalog
 
-A research group's catalog of positive definite binary quadratic forms. It's an HTTP service in
-Stet, with its data in Postgres. SPEC.md describes it.
+A research group's catalog of positive definite binary quadratic forms, ax² + bxy + cy². It files
+each submitted form under the entry for its Gauss-reduced form, translates worked examples into that
+form's coordinates, and sends conflicting claims to an editor. An entry gathers its versions,
+contributors, examples, notes, claims, citing drafts and collections.
+
+It's an HTTP service in Stet, with its data in Postgres 14 or later.
+
+## Running it
+
+    export ADMIN_TOKEN=$(openssl rand -hex 16)
+    stet run
+
+That serves http://127.0.0.1:8080 on a development database. For production, `stet release` builds
+a program that reads ADMIN_TOKEN, DATABASE_URL, HOST, PORT and HOSTS (the names it answers to).
+
+In another shell with the same ADMIN_TOKEN, add a member and submit one class in two ways:
+
+    api() { curl -s "127.0.0.1:8080$1" -H "Authorization: Bearer $TOKEN" ${2:+--json "$2"}; echo; }
+    TOKEN=$ADMIN_TOKEN
+    TOKEN=$(api /members '{"name": "ann", "role": "member"}' | sed 's/.*"token":"\([^"]*\)".*/\1/')
+
+    api /submissions '{"a": 6, "b": 5, "c": 2}'
+    api /submissions '{"a": 2, "b": -1, "c": 3}'
+    api /submissions/1/examples '{"point": {"x": 1, "y": 2}}'
+    api /entries/1
+
+Both reduce to (2, -1, 3), and share entry 1. The example gives 24 at (1, 2), and the reduced form
+gives 24 at its `reduced_point`, (3, -1). A submission's `substitution` is the way there:
+form(x, y) = reduced(px + qy, rx + sy), with ps - qr = 1.
+
+## Routes
+All but `GET /healthz` need a bearer token. Bodies are JSON, and a field with `?` is optional.
+
+| Route | Body | What it does |
+|-|-|-|
+| `POST /members` | `name`, `role` (`member` or `editor`) | Admin only. Returns the member's token |
+| `POST /members/:id/token` | | Admin only. Replaces it |
+| `GET /members` | | |
+| `GET /lookup?a=&b=&c=` | | Reduces a form and finds its entry, without saving it |
+| `POST /submissions` | `a`, `b`, `c` | Files a version under its entry |
+| `GET /submissions`, `/submissions/:id` | | Lists your own, or shows anyone's |
+| `POST /submissions/:id/withdrawal` | | Withdraws your own |
+| `POST /submissions/:id/examples` | `point` (`x`, `y`), `value`?, `comment`? | A wrong `value` gets 422 |
+| `POST /submissions/:id/notes` | `text`, `visibility` (`private` or `group`) | |
+| `POST /submissions/:id/claims` | `property`, `value` | |
+| `DELETE /examples/:id`, `/notes/:id`, `/claims/:id` | | Deletes your own |
+| `GET /notes` | | Lists your own |
+| `GET /entries` | | Takes `?discriminant=` |
+| `GET /entries/:id` | | Shows the entry, with the first page of each list below |
+| `GET /entries/:id/LIST` | | `versions`, `contributors`, `examples`, `notes`, `claims`, `rulings`, `drafts` or `collections` |
+| `GET /conflicts` | | Editors only. Lists the properties in dispute |
+| `POST /entries/:id/rulings` | `property`, `accepted`, `rejected` (a list), `reason` | Editors only |
+| `POST /drafts`, `/collections` | `title` | |
+| `GET /drafts`, `/drafts/:id`, `/drafts/:id/citations` | | |
+| `GET /collections`, `/collections/:id`, `/collections/:id/entries` | | |
+| `PUT` or `DELETE /drafts/:id/citations/:submission_id` | | Cites a version, or stops |
+| `PUT` or `DELETE /collections/:id/entries/:entry_id` | | Collects an entry, or stops |
+| `DELETE /drafts/:id`, `/collections/:id` | | Deletes your own |
+
+- Coefficients and coordinates go up to ±1,000,000,000. Names, titles and a claim's parts have up to
+  200 characters, and notes, comments and reasons 10,000. More gets 400, and a body over 128 KiB 413.
+- Values and discriminants are sent as strings of digits, so that no JSON reader rounds them.
+- A list has up to 100 `items`. If it has a `next`, pass that as `?after=`. It also takes `?limit=`.
+- A write that's repeated with the same `Idempotency-Key` header is done once, except for the two
+  that make tokens.
+
+## How sure it is
+**Proved,** of the arithmetic in src/forms.stet, for every input within the limits:
+- A form passes the test for being positive definite exactly when it's positive except at the origin.
+- Reduction ends without overflow, and gives a reduced form and a substitution of determinant one
+  that turns it back into the submitted form.
+- Two forms have the same reduced form exactly when they're equivalent, by a substitution of any size.
+- An example's value is exact, and its translation gives the same integer, without overflow.
+  Different points stay different.
+
+**Checked by the database on every write:** each reduced form has at most one entry, a submission's
+substitution leads to its entry's form, an example has the same value in both forms, and a submitted
+form is never changed or deleted, so a citation always has one to show.
+
+**Only tested:** the routes and their SQL. That covers finding a form's entry, refusing oversized
+input, who may see and change what, what a withdrawal leaves, and conflicts and rulings. One test
+checks that other members get the same replies, byte for byte, whether or not a private note exists.
+test/catalog.py runs the built server with eight members at once, and the largest inputs.
