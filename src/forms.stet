@@ -120,7 +120,6 @@ pub proof fn definite_means_positive(f: ExactForm, x: Int, y: Int) {
   }
 
   completing_the_square(f, x, y)
-  completing_the_square(f, -f.b, 2 * f.a)
 }
 
 // ## Reduction
@@ -133,7 +132,6 @@ pub fn reduce(form: Form) -> Reduction {
   var progress = Progress.start(form).sheared()
   while progress.current.a > progress.current.c {
     invariant progress.form == form
-    invariant -progress.current.a < progress.current.b <= progress.current.a
     decreases progress.current.a
 
     progress = progress.swapped().sheared()

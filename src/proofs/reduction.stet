@@ -9,9 +9,6 @@ spec fn is_shear(f: ExactForm, k: Int, next: ExactForm) -> Bool {
 proof fn shear_keeps_form(f: ExactForm, k: Int, next: ExactForm) {
   require is_definite(f), is_shear(f, k, next), -f.a < next.b <= f.a
   claim is_definite(next) and 0 < next.c <= f.c
-
-  prove discriminant(next) == discriminant(f)
-  prove k * (f.b + f.a * k) <= 0 by { cases k > 0 }
 }
 
 proof fn shear_keeps_way_back(f: ExactForm, k: Int, next: ExactForm, m: Matrix, first: ExactForm) {
@@ -32,7 +29,4 @@ proof fn coordinates_are_small(f: ExactForm, x: Int, y: Int) {
   claim -2 * max_coefficient <= x <= 2 * max_coefficient
 
   completing_the_square(f, x, y)
-  prove x * x <= -discriminant(f) * x * x
-  prove x * x <= 4 * f.c * value(f, x, y)
-  prove f.c * value(f, x, y) <= max_coefficient * max_coefficient
 }

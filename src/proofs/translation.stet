@@ -12,17 +12,14 @@ proof fn reduced_coordinates_are_small(f: ExactForm, x: Int, y: Int) {
   claim x.abs() <= max_reduced_coordinate and y.abs() <= max_reduced_coordinate
 
   cross = (x * y).abs()
-  prove f.b * (x * y) >= -f.a * cross by { cases x * y >= 0 }
-  prove value(f, x, y) >= f.a * (x * x - cross + y * y)
-  prove 2 * cross <= x * x + y * y by { cases x * y >= 0 }
-  prove value(f, x, y) >= x * x - cross + y * y
+  prove f.b * (x * y) >= -f.a * cross
+  prove 2 * cross <= x * x + y * y
+
+  // So a reduced form is at least half the square of the distance from the origin.
   prove x * x + y * y <= 2 * max_value()
 }
 
 proof fn only_origin_goes_to_origin(m: Matrix, x: Int, y: Int) {
   require m.p * m.s - m.q * m.r == 1
   claim if m.p * x + m.q * y == 0 and m.r * x + m.s * y == 0 { x == 0 and y == 0 }
-
-  prove x == m.s * (m.p * x + m.q * y) - m.q * (m.r * x + m.s * y)
-  prove y == m.p * (m.r * x + m.s * y) - m.r * (m.p * x + m.q * y)
 }

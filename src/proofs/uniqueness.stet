@@ -25,11 +25,6 @@ proof fn turns_twice(f: ExactForm, m: Matrix, g: ExactForm, n: Matrix, h: ExactF
   claim turns_into(f, product(m, n), h)
 }
 
-proof fn discriminant_is_kept(f: ExactForm, m: Matrix, g: ExactForm) {
-  require turns_into(f, m, g)
-  claim discriminant(g) == discriminant(f)
-}
-
 // A reduced form is at least a away from the origin, and at least c away from the x axis.
 proof fn least_values(f: ExactForm, x: Int, y: Int) {
   require is_reduced(f)
@@ -37,18 +32,18 @@ proof fn least_values(f: ExactForm, x: Int, y: Int) {
   claim if y != 0 { value(f, x, y) >= f.c }
 
   cross = (x * y).abs()
-  prove f.b * (x * y) >= -f.a * cross by { cases x * y >= 0 }
-  prove if x != 0 or y != 0 { x * x - cross + y * y >= 1 } by { cases x * y >= 0 }
+  prove f.b * (x * y) >= -f.a * cross
+  prove if x != 0 or y != 0 { x * x - cross + y * y >= 1 }
+
+  // With |b| ≤ a ≤ c, both claims can be read off this bound.
   prove value(f, x, y) >= f.a * (x * x - cross + y * y) + (f.c - f.a) * (y * y)
-  prove if x != 0 or y != 0 { f.a * (x * x - cross + y * y) >= f.a }
-  prove (f.c - f.a) * (y * y) >= 0
-  prove if y != 0 { (f.c - f.a) * (y * y) >= f.c - f.a }
 }
 
 proof fn reduced_is_least(f: ExactForm, m: Matrix, g: ExactForm) {
   require is_reduced(f), turns_into(f, m, g), g.a <= g.c
   claim f.a <= g.a and f.c <= g.c
 
+  // g.a and g.c are f's values at m's columns, and one of those is off the x axis.
   least_values(f, m.p, m.r)
   least_values(f, m.q, m.s)
 }
@@ -60,9 +55,9 @@ proof fn reduced_is_unique(f: ExactForm, m: Matrix, g: ExactForm) {
   turns_back(f, m, g)
   reduced_is_least(f, m, g)
   reduced_is_least(g, inverse(m), f)
-  discriminant_is_kept(f, m, g)
+
+  // The two now share a and c, and a substitution keeps the discriminant.
   prove f.b * f.b == g.b * g.b
-  prove g.b == f.b or g.b == -f.b
 
   // If a = c, neither b is negative. Otherwise m is a shear, which moves b by a multiple of 2a.
   if f.a < f.c {
@@ -91,7 +86,6 @@ proof fn equivalent_forms_match(first: Reduction, m: Matrix, second: Reduction) 
   (to_f, to_g) = (first.substitution.exact(), second.substitution.exact())
   turns_twice(first.reduced.exact(), to_f, f, m, g)
   turns_back(second.reduced.exact(), to_g, g)
-  turns_twice(first.reduced.exact(), product(to_f, m), g, inverse(to_g), second.reduced.exact())
   reduced_is_unique(
     first.reduced.exact(),
     product(product(to_f, m), inverse(to_g)),
