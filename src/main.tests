@@ -74,7 +74,10 @@ test "no route shows a private note, or lets anyone change another's work" {
   )
 }
 
-test "no request breaks a rule of the database, or gets a 500" (seed: request_search.Seed) {
+// A seed takes about 20 s, so the gate only tries these. slow/search.sh tries all 128.
+type GateSeed = request_search.Seed where it < 12
+
+test "no request breaks a rule of the database, or gets a 500" (seed: GateSeed) {
   set_time_limit(10m)
   request_search.run(with_server, seed, set_up_group, except: admin_routes, requests: 300)
 }
