@@ -1,6 +1,6 @@
 import keys
 import server/scenarios { Reply, TestClient }
-import ./scenes { join, server_keys, submit, with_server, withdraw }
+import ./scenes { ids, join, server_keys, submit, with_server, withdraw }
 
 with scenarios, Keys, keys.KeyChecks = server_keys()
 
@@ -26,6 +26,24 @@ test "collections of differently written forms meet in one entry, and outlast a 
     expect bo.get("/collections/{hers}").json_at("entries.items")
       == `[{"id":1,"reduced":{"a":1,"b":0,"c":1},"discriminant":"-4"}]`
     expect bo.get("/collections").int_at("items.size") == 2
+  })
+}
+
+test "removing an entry leaves the collection's others, and the member's other collections" {
+  with_server(() => {
+    ann = join("ann")
+    (first, second) = (submit(ann, 1, 0, 1), submit(ann, 1, 0, 2))
+    for id in [start_collection(ann), start_collection(ann)] {
+      _ = (collect(ann, id, first), collect(ann, id, second))
+    }
+
+    expect ann.delete("/collections/1/entries/1").status() == 204
+    expect ids(ann.get("/collections/1/entries")) == [2]
+    expect ids(ann.get("/collections/2/entries")) == [1, 2]
+    expect ann.delete("/collections/1/entries/1").status() == 404
+
+    expect ann.delete("/collections/1").status() == 204
+    expect ids(ann.get("/collections/2/entries")) == [1, 2]
   })
 }
 

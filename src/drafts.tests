@@ -1,7 +1,7 @@
 import keys
 import tasks
 import server/scenarios { Reply, TestClient }
-import ./scenes { join, server_keys, submit, with_server, withdraw }
+import ./scenes { ids, join, server_keys, submit, with_server, withdraw }
 
 with scenarios, Keys, keys.KeyChecks = server_keys()
 
@@ -66,6 +66,21 @@ test "a citation that races a withdrawal is either kept or refused" {
     kept = bo.get("/drafts/1").int_at("citations.items.size")
     expect statuses[1] == 200
     expect (statuses[0], kept) == (204, 1) or (statuses[0], kept) == (409, 0)
+  })
+}
+
+test "removing a citation leaves the draft's others, and the member's other drafts" {
+  with_server(() => {
+    ann = join("ann")
+    _ = (submit(ann, 1, 0, 1), submit(ann, 1, 0, 2), start_draft(ann), start_draft(ann))
+    _ = (cite(ann, 1, 1), cite(ann, 1, 2), cite(ann, 2, 1), cite(ann, 2, 2))
+    expect ann.delete("/drafts/1/citations/1").status() == 204
+    expect ids(ann.get("/drafts/1/citations")) == [2]
+    expect ids(ann.get("/drafts/2/citations")) == [1, 2]
+    expect ann.delete("/drafts/1/citations/1").status() == 404
+
+    expect ann.delete("/drafts/1").status() == 204
+    expect ids(ann.get("/drafts/2/citations")) == [1, 2]
   })
 }
 

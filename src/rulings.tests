@@ -47,6 +47,41 @@ test "a new claim against a ruling goes to the editors, even once the winner has
   })
 }
 
+// The same two values are in dispute three times: as entry 1's order, as its genus, and as entry
+// 2's order. Returns an editor.
+fn start_three_disputes() -> TestClient {
+  (ann, bo, ed) = start_dispute()
+  _ = (make_claim(ann, 1, "genus", "1"), make_claim(bo, 2, "genus", "2"))
+  _ = (submit(ann, 1, 0, 2), submit(bo, 2, 0, 1))
+  _ = (make_claim(ann, 3, "order", "1"), make_claim(bo, 4, "order", "2"))
+  ed
+}
+
+test "a ruling leaves other properties and other entries in dispute" {
+  with_server(() => {
+    ed = start_three_disputes()
+    expect rule(ed, 1, "order", "1", ["2"]).status() == 201
+    expect standings(ed, 1) == ["accepted", "overruled", "disputed", "disputed"]
+    expect standings(ed, 2) == ["disputed", "disputed"]
+    expect ed.get("/conflicts").json_at("items")
+      == `[{"entry_id":1,"property":"genus","values":["1","2"]},`
+        + `{"entry_id":2,"property":"order","values":["1","2"]}]`
+  })
+}
+
+test "a ruling doesn't replace or undo one on another property or entry" {
+  with_server(() => {
+    ed = start_three_disputes()
+    _ = (rule(ed, 1, "genus", "2", ["1"]), rule(ed, 2, "order", "2", ["1"]))
+    expect rule(ed, 1, "order", "1", ["2"]).status() == 201
+    expect standings(ed, 1) == ["accepted", "overruled", "overruled", "accepted"]
+    expect standings(ed, 2) == ["overruled", "accepted"]
+    for entry_id in [1, 2] {
+      expect ed.get("/entries/{entry_id}/rulings").json_at("items.0.is_current") == "true"
+    }
+  })
+}
+
 test "a ruling has to make sense" {
   with_server(() => {
     (_, _, ed) = start_dispute()

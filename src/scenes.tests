@@ -53,6 +53,10 @@ pub fn rule(
   editor.post("/entries/{entry_id}/rulings", body.put("reason", "Checked by hand.").finish())
 }
 
+pub fn ids(page: Reply) -> List<Int> {
+  List.filled_by(page.int_at("items.size"), i => page.int_at("items.{i}.id"))
+}
+
 // The standing of each of an entry's claims, oldest first.
 pub fn standings(reader: TestClient, entry_id: Int) -> List<Text> {
   page = reader.get("/entries/{entry_id}/claims")
