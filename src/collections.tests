@@ -1,6 +1,6 @@
 import keys
 import server/scenarios { Reply, TestClient }
-import ./scenes { ids, join, server_keys, submit, with_server, withdraw }
+import ./scenes { breaks, ids, join, server_keys, submit, with_server, withdraw }
 
 with scenarios, Keys, keys.KeyChecks = server_keys()
 
@@ -60,5 +60,13 @@ test "only its author changes a collection" {
     expect bo.get("/collections/1/entries").int_at("items.size") == 1
     expect ann.delete("/collections/1").status() == 204
     expect bo.get("/entries/2/collections").int_at("items.size") == 0
+  })
+}
+
+test "the database refuses to swap a collected entry for another" {
+  with_server(() => {
+    ann = join("ann")
+    _ = (collect(ann, start_collection(ann), submit(ann, 1, 0, 1)), submit(ann, 1, 0, 2))
+    expect breaks("collected_is_final", "update collected set entry_id = 2")
   })
 }

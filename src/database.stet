@@ -183,5 +183,20 @@ pub Migrations is db.Schema {
         alter table claim add column is_overruled boolean not null default false
         """,
     ),
+    db_rules.on_update(
+      "withdrawal_is_final",
+      "submission",
+      "old.withdrawn_at is null or new.withdrawn_at = old.withdrawn_at",
+    ),
+    db_rules.on_update("citation_is_final", "citation", "false"),
+    db_rules.on_update("collected_is_final", "collected", "false"),
+
+    // So a private note never becomes shared, or someone else's.
+    db_rules.on_update("note_is_final", "note", "false"),
+    db_rules.on_insert(
+      "note_is_on_own_submission",
+      "note",
+      "exists (select 1 from submission where id = new.submission_id and member_id = new.member_id)",
+    ),
   ]
 }

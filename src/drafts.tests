@@ -1,7 +1,7 @@
 import keys
 import tasks
 import server/scenarios { Reply, TestClient }
-import ./scenes { ids, join, server_keys, submit, with_server, withdraw }
+import ./scenes { breaks, ids, join, server_keys, submit, with_server, withdraw }
 
 with scenarios, Keys, keys.KeyChecks = server_keys()
 
@@ -97,5 +97,13 @@ test "only its author changes a draft" {
     expect ann.get("/entries/1/drafts").int_at("items.size") == 0
     expect bo.delete("/drafts/1").status() == 204
     expect ann.get("/entries/2/drafts").int_at("items.size") == 0
+  })
+}
+
+test "the database refuses to point a citation at another submission" {
+  with_server(() => {
+    ann = join("ann")
+    _ = (submit(ann, 1, 0, 1), submit(ann, 2, 2, 1), cite(ann, start_draft(ann), 1))
+    expect breaks("citation_is_final", "update citation set submission_id = 2")
   })
 }

@@ -2,7 +2,7 @@ import json
 import keys
 import server/scenarios { Reply, TestClient, wait }
 import server/two_worlds
-import ./scenes { admin, join, make_claim, server_keys, submit, with_server, withdraw }
+import ./scenes { admin, breaks, join, make_claim, server_keys, submit, with_server, withdraw }
 
 with scenarios, Keys, keys.KeyChecks = server_keys()
 
@@ -51,6 +51,22 @@ test "a note has to say who may see it, and only its author deletes it" {
     id = write(ann, 1, "group", "é".repeat(10_000)).text_at("id")
     expect bo.delete("/notes/{id}").status() == 404 and ann.delete("/notes/{id}").status() == 204
     expect ann.get("/notes").int_at("items.size") == 0
+  })
+}
+
+test "the database refuses to share a private note, or to give it to another member" {
+  with_server(() => {
+    (ann, _) = (join("ann"), join("bo"))
+    _ = (submit(ann, 1, 0, 1), write(ann, 1, "private", "A hunch"))
+    expect breaks("note_is_final", "update note set visibility = 'group'")
+    expect breaks("note_is_final", "update note set member_id = 3")
+    expect breaks(
+      "note_is_on_own_submission",
+      """
+        insert into note (id, submission_id, member_id, visibility, text)
+        values (gen_random_uuid(), 1, 3, 'private', 'A hunch')
+        """,
+    )
   })
 }
 

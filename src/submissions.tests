@@ -84,6 +84,15 @@ test "a withdrawn submission leaves its entry, which keeps its place" {
   })
 }
 
+test "the database refuses to undo or redate a withdrawal" {
+  with_server(() => {
+    ann = join("ann")
+    _ = (submit(ann, 1, 0, 1), withdraw(ann, 1))
+    expect breaks("withdrawal_is_final", "update submission set withdrawn_at = null")
+    expect breaks("withdrawal_is_final", "update submission set withdrawn_at = '2030-01-01Z'")
+  })
+}
+
 const add_entry: Sql = "insert into entry (reduced_a, reduced_b, reduced_c)"
 const add_row: Sql = "insert into submission (entry_id, member_id, a, b, c, p, q, r, s)"
 
