@@ -198,5 +198,50 @@ pub Migrations is db.Schema {
       "note",
       "exists (select 1 from submission where id = new.submission_id and member_id = new.member_id)",
     ),
+    db_rules.on_update("role_is_fixed", "member", "new.role = old.role"),
+    db_rules.on_insert(
+      "ruling_is_an_editors",
+      "ruling",
+      "exists (select 1 from member where id = new.editor_id and role in ('editor', 'admin'))",
+    ),
+    db_rules.on_update(
+      "ruling_is_final",
+      "ruling",
+      """
+        (new.entry_id, new.editor_id, new.property, new.accepted, new.rejected, new.reason)
+          = (old.entry_id, old.editor_id, old.property, old.accepted, old.rejected, old.reason)
+        """,
+    ),
+    db_rules.on_delete("ruling_is_kept", "ruling", "false"),
+    db_rules.on_update(
+      "ruling_stands_until_replaced",
+      "ruling",
+      """
+        new.is_current = old.is_current or exists (
+          select 1 from ruling later
+          where later.entry_id = new.entry_id and later.property = new.property
+          and later.is_current and later.id > new.id)
+        """,
+    ),
+    db_rules.on_update(
+      "claim_is_final",
+      "claim",
+      "(new.submission_id, new.property, new.value) = (old.submission_id, old.property, old.value)",
+    ),
+    db_rules.on_insert("claim_starts_standing", "claim", "not new.is_overruled"),
+
+    // A claim is only overruled, or restored, by a ruling on its own entry, property and value.
+    db_rules.on_update(
+      "claim_follows_its_ruling",
+      "claim",
+      """
+        new.is_overruled = old.is_overruled or exists (
+          select 1 from submission join ruling on ruling.entry_id = submission.entry_id
+          where submission.id = new.submission_id
+          and ruling.property = new.property and ruling.is_current
+          and case when new.is_overruled then new.value = any(ruling.rejected)
+            else new.value = ruling.accepted end)
+        """,
+    ),
   ]
 }

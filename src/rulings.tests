@@ -1,7 +1,10 @@
 import keys
+import sql
 import tasks
 import server/scenarios { TestClient }
-import ./scenes { join, make_claim, rule, server_keys, standings, submit, with_server, withdraw }
+import ./scenes {
+  breaks, join, make_claim, rule, server_keys, standings, submit, with_server, withdraw,
+}
 
 with scenarios, Keys, keys.KeyChecks = server_keys()
 
@@ -103,6 +106,49 @@ test "when two editors rule at once, one ruling stands in full" {
     last = ann.get("/entries/1/rulings").text_at("items.1.accepted")
     expect standings(ann, 1)
       == if last == "1" { ["accepted", "overruled"] } else { ["overruled", "accepted"] }
+  })
+}
+
+test "the database refuses to overrule or restore a claim without a ruling on it" {
+  with_server(() => {
+    ed = start_three_disputes()
+    _ = rule(ed, 1, "order", "1", ["2"])
+
+    // Claim 1 was accepted and 2 rejected. 4 and 6 have 2's value, for another property and entry.
+    for id in [1, 2, 4, 6] {
+      flip: sql.Statement = "update claim set is_overruled = not is_overruled where id = {id}"
+      expect breaks("claim_follows_its_ruling", flip)
+    }
+
+    expect breaks("claim_is_final", "update claim set value = '1' where id = 2")
+    expect breaks(
+      "claim_starts_standing",
+      """
+        insert into claim (submission_id, property, value, is_overruled) values (1, 'rank', '1', true)
+        """,
+    )
+  })
+}
+
+test "the database refuses a member's ruling, and keeps an editor's until it's replaced" {
+  with_server(() => {
+    ed = start_three_disputes()
+    _ = (rule(ed, 1, "order", "1", ["2"]), rule(ed, 1, "genus", "1", []))
+    _ = rule(ed, 2, "order", "1", [])
+    expect breaks(
+      "ruling_stands_until_replaced",
+      "update ruling set is_current = false where id = 1",
+    )
+    expect breaks("ruling_is_final", "update ruling set accepted = '2'")
+    expect breaks("ruling_is_kept", "delete from ruling")
+    expect breaks("role_is_fixed", "update member set role = 'editor' where id = 2")
+    expect breaks(
+      "ruling_is_an_editors",
+      """
+        insert into ruling (entry_id, editor_id, property, accepted, rejected, reason)
+        values (2, 2, 'genus', '1', array['2'], 'Mine is right.')
+        """,
+    )
   })
 }
 
