@@ -20,6 +20,31 @@ import ./notes
 import ./rulings
 import ./submissions
 
+// `withdraw_submission` has the claims about a withdrawal, and no other route can make one.
+claim never uses access.own_submissions except [
+  submissions.add_submission,
+  submissions.withdraw_submission,
+  access.own_examples,
+  access.own_claims,
+]
+
+// Only the routes for that job can take a citation from a draft, or an entry from a collection.
+claim never uses access.own_citations except [drafts.add_citation, drafts.delete_citation]
+
+claim never uses access.own_drafts except [
+  drafts.add_draft,
+  drafts.delete_draft,
+  access.own_citations,
+]
+
+claim never uses access.own_collected except [collections.add_entry, collections.remove_entry]
+
+claim never uses access.own_collections except [
+  collections.add_collection,
+  collections.delete_collection,
+  access.own_collected,
+]
+
 fn add_routes(edit router: http.Router<Text>) {
   members.add_routes(edit router)
   submissions.add_routes(edit router)

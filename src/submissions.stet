@@ -3,7 +3,7 @@ import error
 import format
 import json { Json }
 import sql { Row }
-import server/db { Page, Tx }
+import server/db { Db, Page, Tx }
 import server/http { Created }
 import server/row
 import server/verbs { Verbs }
@@ -97,6 +97,18 @@ fn show(_: Member, edit tx: Tx, id: Int) -> Submission { find(edit tx, id) }
 
 // The row stays, so that whatever refers to it still can. Withdrawing it again changes nothing.
 fn withdraw_submission(member: Member, edit tx: Tx, id: Int) -> Submission {
+  // Every table's rows come from `sql.any_owned`, so it reaches only these two tables. It can't
+  // remove a citation or a collected entry, and can neither read nor change a note.
+  claim never uses sql.any_owned except [access.entries, access.submissions, access.own_submissions]
+
+  // It writes once, and only after finding that this submission is the caller's.
+  claim never uses Db.write except [Tx.execute]
+  claim Tx.execute.calls.size <= 1
+  claim if succeeds { Tx.execute called }
+  claim before Tx.execute(_, _) {
+    any find(_, asked) returned found { asked == id and found.member_id == access.id_of(member) }
+  }
+
   _ = find_own(edit tx, member, id)
   tx.execute("""
     update {access.own_submissions(member)} set withdrawn_at = now()
