@@ -45,6 +45,11 @@ claim never uses access.own_collections except [
   access.own_collected,
 ]
 
+// Only these reach notes. `delete_note` returns nothing, and the others each claim that they return
+// no private note of another member's.
+claim never uses access.notes_seen_by except [notes.of_entry]
+claim never uses access.own_notes except [notes.add_note, notes.list_own, notes.delete_note]
+
 fn add_routes(edit router: http.Router<Text>) {
   members.add_routes(edit router)
   submissions.add_routes(edit router)
