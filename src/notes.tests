@@ -2,7 +2,9 @@ import json
 import keys
 import server/scenarios { Reply, TestClient, wait }
 import server/two_worlds
-import ./scenes { admin, breaks, join, make_claim, server_keys, submit, with_server, withdraw }
+import ./scenes {
+  admin, breaks, join, make_claim, rule, server_keys, submit, with_server, withdraw,
+}
 
 with scenarios, Keys, keys.KeyChecks = server_keys()
 
@@ -76,13 +78,33 @@ test "nobody can tell that a private note exists, before or after a withdrawal" 
   is_withdrawn = each(false, true)
   two_worlds.run(with_server, worlds => {
     (ann, bo, ed) = (join("ann"), join("bo"), join("ed", "editor"))
+    outsiders = [bo, ed, admin()]
     _ = (submit(ann, 1, 0, 1), submit(bo, 2, 2, 1))
-    _ = worlds.secretly(owner: ann, outsiders: [bo, ed], () => write(ann, 1, "private", "A hunch"))
-    _ = (write(bo, 2, "group", "One"), write(bo, 2, "group", "Two"))
+    secret = worlds.secretly(owner: ann, outsiders, () => write(ann, 1, "private", "A hunch"))
+    _ = (
+      write(ann, 1, "group", "One"),
+      write(bo, 2, "group", "Two"),
+      write(bo, 2, "group", "Three"),
+    )
     _ = ed.post("/submissions/1/examples", `{"point":{"x":1,"y":2}}`)
-    _ = bo.post("/submissions/2/examples", `{"point":{"x":1,"y":2}}`)
-    _ = (make_claim(ed, 1, "order", "2"), make_claim(bo, 2, "order", "1"))
-    if is_withdrawn { _ = withdraw(ann, 1) }
-    worlds.also_get(["/entries/1/notes?limit=1"])
+    _ = make_claim(ed, 1, "order", "2")
+
+    // Both submissions get an example and a claim, and both members cite and collect Ann's.
+    for i, member in [ann, bo] {
+      id = i + 1
+      _ = member.post("/submissions/{id}/examples", `{"point":{"x":1,"y":2}}`)
+      _ = (make_claim(member, id, "order", "{id}"), make_claim(member, id, "genus", "{id}"))
+      _ = member.post("/drafts", `{"title":"A survey"}`)
+      _ = member.post("/collections", `{"title":"Favorites"}`)
+      expect member.put("/drafts/{id}/citations/1", "").status() == 204
+      expect member.put("/collections/{id}/entries/1", "").status() == 204
+    }
+
+    expect rule(ed, 1, "order", "2", ["1"]).status() == 201
+    if is_withdrawn { expect withdraw(ann, 1).status() == 200 }
+    for outsider in outsiders { _ = outsider.delete("/notes/{secret.text_at("id")}") }
+    worlds.also_get([
+      "/entries/1/notes?limit=1", "/entries/1/notes?limit=2", "/entries/1/notes?limit=3",
+    ])
   })
 }
