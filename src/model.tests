@@ -1,0 +1,334 @@
+// Runs generated steps on the server and on a plain model of NOTES.md, and compares all that each
+// shows. There are two of everything, so a statement that reaches too far changes what's shown.
+import json
+import keys
+import server/scenarios { Reply, TestClient }
+import ./scenes {
+  ids, join, make_claim, rule, server_keys, standings, submit, with_server, withdraw,
+}
+
+with scenarios, Keys, keys.KeyChecks = server_keys()
+
+type Author = ann | bo
+type EntryId = Int where 1 <= it <= 2
+type Property = order | genus
+type Value = Int where 1 <= it <= 3
+type Slot = Int where 0 <= it <= 11  // A position in one of the model's lists, which wraps around.
+
+table ShelfKind | path: Str     | items: Str {
+  draft         | "drafts"      | "citations"
+  collection    | "collections" | "entries"
+}
+
+type Step =
+  | submit(Author, EntryId)
+  | withdraw(Slot)
+  | add_example(Slot)
+  | add_note(Slot, is_private: Bool)
+  | add_claim(Slot, Property, Value)
+  | delete_part(Slot)
+  | decide(EntryId, Property, accepted: Value, rejected: Value)
+  | add_shelf(Author, ShelfKind)
+  | shelve(shelf: Slot, item: Slot)
+  | unshelve(shelf: Slot, item: Slot)
+  | delete_shelf(Slot)
+
+type Steps = List<Step> where it.size <= 12
+
+data Version { id: Int, author: Author, entry: EntryId, is_live: Bool = true }
+data Held { property: Property, value: Value, is_overruled: Bool = false }
+type Content = example | note(is_private: Bool) | held(Held)
+
+// Something that's attached to the version at that position.
+data Part { id: Text, version: Int, content: Content }
+data Ruling { entry: EntryId, property: Property, accepted: Value, is_current: Bool = true }
+
+// A draft with its submissions' ids, or a collection with its entries'.
+data Shelf { id: Int, author: Author, kind: ShelfKind, items: List<Int> = [] }
+
+type Model {
+  members: List<TestClient>,  // By Author.
+  editor: TestClient,
+  versions: List<Version> = [],
+  parts: List<Part> = [],
+  rulings: List<Ruling> = [],
+  shelves: List<Shelf> = [],
+}
+
+fn Part.list(self) -> Str {
+  match @content {
+    :example => "examples"
+    :note(_) => "notes"
+    :held(_) => "claims"
+  }
+}
+
+// ## Steps
+
+// Everyone else tries the request first, and has to be refused.
+fn Model.send(self, author: Author, refusal: Int, request: fn(TestClient) -> Reply) -> Reply {
+  expect request(@members[1 - Int(author)]).status() == refusal
+  expect request(@editor).status() == refusal
+  request(@members[Int(author)])
+}
+
+fn Model.run(edit self, step: Step) {
+  match step {
+    :submit(author, entry) => {
+      k = @versions.size
+      made = submit(@members[Int(author)], 1, 2 * k, k * k + entry)
+      expect made.int_at("entry_id") == entry
+      @versions.push(Version { id: made.int_at("id"), author, entry })
+    }
+    :withdraw(slot) => {
+      Version { id, author, .. } = @versions[slot % @versions.size]
+      expect @send(author, 403, client => withdraw(client, id)).status() == 200
+      @versions[slot % @versions.size].is_live = false
+    }
+    :add_example(slot) => @attach(slot % @versions.size, :example)
+    :add_note(slot, is_private) => @attach(slot % @versions.size, :note(is_private))
+    :add_claim(slot, property, value) =>
+      @attach(slot % @versions.size, :held(Held { property, value }))
+    :delete_part(slot) => if not @parts.is_empty() {
+      gone = @parts.remove(slot % @parts.size)
+      path = "/{gone.list()}/{gone.id}"
+      expect @send(@versions[gone.version].author, 404, client => client.delete(path)).status()
+        == 204
+    }
+    :decide(entry, property, accepted, rejected) => @decide(entry, property, accepted, rejected)
+    :add_shelf(author, kind) => {
+      id = @members[Int(author)].post("/{kind.path}", `{"title":"Mine"}`).int_at("id")
+      @shelves.push(Shelf { id, author, kind })
+    }
+    :shelve(slot, item) => if not @shelves.is_empty() { @shelve(slot % @shelves.size, item) }
+    :unshelve(slot, item) => if not @shelves.is_empty() { @unshelve(slot % @shelves.size, item) }
+    :delete_shelf(slot) => if not @shelves.is_empty() {
+      gone = @shelves.remove(slot % @shelves.size)
+      expect @send(gone.author, 404, client => client.delete(gone.path())).status() == 204
+    }
+  }
+}
+
+fn Model.attach(edit self, version: Int, content: Content) {
+  Version { id, author, is_live, .. } = @versions[version]
+  reply = @send(author, 403, client => match content {
+    :example => client.post("/submissions/{id}/examples", `{"point":{"x":1,"y":2}}`)
+    :note(is_private) => {
+      body = json.object().put("visibility", if is_private { "private" } else { "group" })
+      client.post("/submissions/{id}/notes", body.put("text", "A thought").finish())
+    }
+    :held(new) => make_claim(client, id, new.property.name, "{new.value}")
+  })
+
+  is_repeat = content is :held(new) and @parts.any(one => {
+    one.version == version and one.content is :held(earlier) and earlier.property == new.property
+  })
+
+  expect reply.status() == if is_live and not is_repeat { 201 } else { 409 }
+  if reply.status() == 201 {
+    @parts.push(Part { id: reply.text_at("id"), version, content })
+  }
+}
+
+fn Model.decide(edit self, entry: EntryId, property: Property, accepted: Value, rejected: Value) {
+  expect rule(@members[0], entry, property.name, "{accepted}", ["{rejected}"]).status() == 403
+  status = rule(@editor, entry, property.name, "{accepted}", ["{rejected}"]).status()
+  is_claimed = not @values(entry, property).is_empty()
+  expect status == if accepted == rejected { 400 } else if is_claimed { 201 } else { 404 }
+  if status != 201 { return }
+
+  for edit ruling in @rulings {
+    if ruling.entry == entry and ruling.property == property { ruling.is_current = false }
+  }
+
+  @rulings.push(Ruling { entry, property, accepted })
+  for edit one in @parts {
+    if @versions[one.version].entry != entry { continue }
+    if edit one.content is :held(held) and held.property == property {
+      if held.value == accepted { held.is_overruled = false }
+      if held.value == rejected { held.is_overruled = true }
+    }
+  }
+}
+
+fn Shelf.path(self) -> Text { "/{@kind.path}/{@id}" }
+
+fn Shelf.item_for(self, version: Version) -> Int {
+  if @kind == :draft { version.id } else { version.entry }
+}
+
+fn Model.shelve(edit self, at: Int, slot: Slot) {
+  (shelf, version) = (@shelves[at], @versions[slot % @versions.size])
+  item = shelf.item_for(version)
+  path = "{shelf.path()}/{shelf.kind.items}/{item}"
+  is_allowed = shelf.kind == :collection or version.is_live or shelf.items.has(item)
+  reply = @send(shelf.author, 403, client => client.put(path, ""))
+  expect reply.status() == if is_allowed { 204 } else { 409 }
+  if is_allowed { @shelves[at].items.push_unique(item) }
+}
+
+fn Model.unshelve(edit self, at: Int, slot: Slot) {
+  shelf = @shelves[at]
+  item = shelf.item_for(@versions[slot % @versions.size])
+  path = "{shelf.path()}/{shelf.kind.items}/{item}"
+  reply = @send(shelf.author, 404, client => client.delete(path))
+  expect reply.status() == if shelf.items.has(item) { 204 } else { 404 }
+  @shelves[at].items.retain(other => other != item)
+}
+
+// ## What's shown
+
+fn Model.live_parts(self, entry: EntryId) -> List<Part> {
+  @parts.filter(one => @versions[one.version].is_live and @versions[one.version].entry == entry)
+}
+
+fn Model.is_accepted(self, entry: EntryId, property: Property, value: Int) -> Bool {
+  @rulings.any(
+    one => one.is_current
+      and (one.entry, one.property, Int(one.accepted)) == (entry, property, value)
+  )
+}
+
+// Those that a member or a ruling now holds to be true.
+fn Model.values(self, entry: EntryId, property: Property) -> List<Int> {
+  [1, 2, 3].filter(value => {
+    @is_accepted(entry, property, value) or @live_parts(entry).any(one => {
+      one.content is :held(held)
+        and held.property == property
+        and held.value == value
+        and not held.is_overruled
+    })
+  })
+}
+
+fn Model.standing(self, entry: EntryId, held: Held) -> Text {
+  if held.is_overruled { return "overruled" }
+  if @is_accepted(entry, held.property, held.value) { return "accepted" }
+  if @values(entry, held.property).size > 1 { "disputed" } else { "undisputed" }
+}
+
+fn column(page: Reply, field: Str) -> List<Text> {
+  List.filled_by(page.int_at("items.size"), i => page.text_at("items.{i}.{field}"))
+}
+
+fn Model.compare_entry(self, entry: EntryId, reader: Author) {
+  (client, path) = (@members[Int(reader)], "/entries/{entry}")
+  gathered = client.get(path)
+  live = @versions.filter(version => version.is_live and version.entry == entry)
+  for list in [
+    "versions", "contributors", "examples", "notes", "claims", "rulings", "drafts", "collections",
+  ] {
+    page = client.get("{path}/{list}")
+    expect page.body == gathered.json_at(list)
+    match list {
+      "versions" => expect ids(page) == live.map(version => version.id)
+      "contributors" => expect column(page, "name")
+        == Author.all.filter(who => live.any(one => one.author == who)).map(who => Text(who.name))
+      "rulings" => expect column(page, "is_current")
+        == @rulings.filter(one => one.entry == entry).map(one => "{one.is_current}")
+      "drafts" | "collections" => {
+        versions = @versions.filter(version => version.entry == entry)
+        expect ids(page)
+          == @shelves
+            .filter(
+              shelf => shelf.kind.path == list
+                and versions.any(one => shelf.items.has(shelf.item_for(one)))
+            )
+            .map(shelf => shelf.id)
+      }
+      else => {
+        seen = @live_parts(entry).filter(one => {
+          one.list() == list
+            and (one.content != :note(true) or @versions[one.version].author == reader)
+        })
+
+        expect column(page, "id").sorted() == seen.map(one => one.id).sorted()
+      }
+    }
+  }
+
+  expect standings(client, entry) == @live_parts(entry).filter_map(one => {
+    if one.content is :held(held) { some(@standing(entry, held)) } else { none }
+  })
+}
+
+fn Model.compare(self) {
+  for reader in Author.all {
+    for entry in 1..=2 { @compare_entry(entry, reader) }
+
+    client = @members[Int(reader)]
+    notes =
+      @parts.filter(one => one.content is :note(_) and @versions[one.version].author == reader)
+    expect column(client.get("/notes"), "id").sorted() == notes.map(one => one.id).sorted()
+    expect ids(client.get("/submissions"))
+      == @versions.filter(one => one.author == reader).map(one => one.id)
+  }
+
+  for shelf in @shelves {
+    page = @editor.get("{shelf.path()}/{shelf.kind.items}")
+    expect ids(page) == shelf.items.sorted()
+    expect @editor.get(shelf.path()).json_at(shelf.kind.items) == page.body
+  }
+
+  var conflicts = List<Text>()
+  for entry in 1..=2 {
+    for property in [Property.genus, :order] {
+      values = @values(entry, property).map(value => "{value}")
+      conflict = json.object().put("entry_id", entry).put("property", property.name)
+      if values.size > 1 { conflicts.push(conflict.put("values", values).finish()) }
+    }
+  }
+
+  expect @editor.get("/conflicts").json_at("items") == "[{conflicts.join(",")}]"
+}
+
+// ## Tests
+
+// Ann and Bo each have a version of both entries, and disagree about both properties of each. Ann
+// has two drafts and two collections, and Bo has one of each.
+fn busy_catalog() -> Model {
+  var model = Model { members: [join("ann"), join("bo")], editor: join("ed", "editor") }
+  for entry in 1..=2 {
+    for author in Author.all {
+      (at, value) = (model.versions.size, 1 + Int(author))
+      model.run(:submit(author, entry))
+      for property in Property.all { model.run(:add_claim(at, property, value)) }
+    }
+  }
+
+  for step in [Step.add_note(0, true), :add_note(0, false), :add_example(0), :add_example(2)] {
+    model.run(step)
+  }
+
+  for author in [Author.ann, :ann, :bo] {
+    for kind in ShelfKind.all {
+      at = model.shelves.size
+      model.run(:add_shelf(author, kind))
+      for version in [0, 3] { model.run(:shelve(at, version)) }
+    }
+  }
+
+  model
+}
+
+test "the whole catalog agrees with a plain model" (steps: Steps) {
+  set_time_limit(5m)
+  with_server(() => {
+    var model = busy_catalog()
+    for step in steps { model.run(step) }
+    model.compare()
+  })
+}
+
+test "withdrawing every submission leaves each citation, collection and note" {
+  set_time_limit(5m)
+  with_server(() => {
+    var model = busy_catalog()
+    model.run(:decide(1, :order, 1, 2))
+    for at in 0..4 {
+      model.run(:withdraw(at))
+      model.run(:add_claim(at, :order, 3))
+      model.compare()
+    }
+  })
+}
