@@ -20,7 +20,7 @@ pub fn add_routes(edit router: http.Router<Text>) {
 }
 
 // A value's case counts, since it may be a formula in which x and X differ.
-pub fn normal_value(typed: Str) -> Text { Text(unicode.trim(typed)).words().list().join(" ") }
+pub fn normal_value(typed: Str) -> Text { unicode.words(typed).join(" ") }
 
 pub fn normal_property(typed: Str) -> Text { unicode.name_key(normal_value(typed)) }
 

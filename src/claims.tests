@@ -22,6 +22,17 @@ test "claims conflict when they give one property of one entry different values"
   })
 }
 
+test "a space that's pasted from a paper doesn't hide a conflict, or make one" {
+  space = each("\u{a0}", "\u{2009}", " \u{3000}")
+  with_server(() => {
+    (ann, bo) = (join("ann"), join("bo"))
+    _ = (submit(ann, 1, 0, 1), submit(bo, 2, 2, 1))
+    _ = (make_claim(ann, 1, "class number", "1"), make_claim(ann, 1, "group", "C2 x C2"))
+    _ = (make_claim(bo, 2, "class{space}number", "2"), make_claim(bo, 2, "group", "C2{space}x C2"))
+    expect standings(ann, 1) == ["disputed", "undisputed", "disputed", "undisputed"]
+  })
+}
+
 test "a conflict ends when one side is deleted or withdrawn" {
   with_server(() => {
     (ann, bo, ed) = (join("ann"), join("bo"), join("ed", "editor"))

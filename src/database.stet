@@ -198,6 +198,27 @@ pub Migrations is db.Schema {
       "note",
       "exists (select 1 from submission where id = new.submission_id and member_id = new.member_id)",
     ),
+
+    // Only ASCII spaces used to be collapsed. Where two current rulings now have one property, the
+    // later stands. Where a submission's claims would, they keep the spellings that they have.
+    db.step(
+      "collapse_unicode_spaces",
+      """
+        create function respaced(text) returns text language sql immutable return regexp_replace(
+          $1, '[ \\v\\u0085\\u00a0\\u1680\\u2000-\\u200a\\u2028\\u2029\\u202f\\u205f\\u3000]+', ' ', 'g');
+        update ruling set is_current = false where is_current and exists (
+          select 1 from ruling later where later.entry_id = ruling.entry_id and later.id > ruling.id
+          and respaced(later.property) = respaced(ruling.property));
+        update ruling set property = respaced(property), accepted = respaced(accepted)
+          where property <> respaced(property) or accepted <> respaced(accepted);
+        update claim set value = respaced(value) where value <> respaced(value);
+        update claim set property = respaced(property)
+          where property <> respaced(property) and not exists (
+            select 1 from claim other where other.submission_id = claim.submission_id
+            and other.id <> claim.id and respaced(other.property) = respaced(claim.property));
+        drop function respaced
+        """,
+    ),
     db_rules.on_update("role_is_fixed", "member", "new.role = old.role"),
     db_rules.on_insert(
       "ruling_is_an_editors",
