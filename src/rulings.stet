@@ -2,6 +2,7 @@
 import error
 import json { Json }
 import sql { Row }
+import unicode
 import server/db { Page, PageRequest, Tx }
 import server/http { Created }
 import server/row
@@ -31,9 +32,19 @@ pub fn of_entry(edit tx: Tx, entry_id: Int, wanted: PageRequest) -> Page<Ruling>
   tx.page<Ruling>(access.rulings().where("entry_id = {entry_id}"), "id", wanted)
 }
 
+// A property as it's listed. That can be longer than the Line that was typed, as "ß" becomes "ss".
+type ListedProperty = Text
+  where not unicode.trim(it).is_empty() and it.char_count() <= 800,
+    "must have 1 to 800 characters, and not be blank"
+
 // The editor names the values to reject, so one that's claimed while they decide isn't overruled
 // unseen. It stays in conflict with the ruling.
-data NewRuling is Json { property: Line, accepted: Line, rejected: List<Line>, reason: Paragraphs }
+data NewRuling is Json {
+  property: ListedProperty,
+  accepted: Line,
+  rejected: List<Line>,
+  reason: Paragraphs,
+}
 
 fn add_ruling(editor: Editor, edit tx: Tx, id: Int, new: NewRuling) -> Created<Ruling> {
   (property, accepted) = (normal_property(new.property), normal_value(new.accepted))

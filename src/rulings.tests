@@ -85,10 +85,29 @@ test "a ruling doesn't replace or undo one on another property or entry" {
   })
 }
 
+test "an editor can rule on a property as it's listed, even if that's longer than was typed" {
+  typed = each("ß", "ﬃ", "\u{1d160}").repeat(200)
+  with_server(() => {
+    (ann, ed) = (join("ann"), join("ed", "editor"))
+    _ = (submit(ann, 1, 0, 1), submit(ann, 2, 2, 1))
+    _ = (make_claim(ann, 1, typed, "1"), make_claim(ann, 2, typed, "2"))
+    listed = ed.get("/conflicts").text_at("items.0.property")
+    expect rule(ed, 1, listed, "1", ["2"]).status() == 201
+    expect standings(ann, 1) == ["accepted", "overruled"]
+  })
+}
+
+test "a claim's words still name it when an editor sends them back" (typed: Line) {
+  (property, value) = (normal_property(typed), normal_value(typed))
+  expect ListedProperty.of(copy property) is not none and normal_property(property) == property
+  expect Line.of(copy value) is not none and normal_value(value) == value
+}
+
 test "a ruling has to make sense" {
   with_server(() => {
     (_, _, ed) = start_dispute()
     expect rule(ed, 1, "order", "1", [" 1"]).status() == 400
+    expect rule(ed, 1, "x".repeat(801), "1", []).status() == 400
     expect rule(ed, 1, "genus", "1", []).status() == 404
     expect rule(ed, 9, "order", "1", []).status() == 404
   })
