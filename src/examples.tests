@@ -17,6 +17,7 @@ test "an entry shows everyone's examples in the reduced form's coordinates" {
     added = try_point(ann, 1, 1, 2, `,"value":"24","comment":"A first try."`)
     expect added.json_at("point") == `{"x":1,"y":2}`
     expect added.json_at("reduced_point") == `{"x":3,"y":-1}` and added.json_at("value") == `"24"`
+    expect added.text_at("comment") == "A first try."
     _ = (try_point(bo, 2, 3, -1), try_point(bo, 3, 1, 1))
 
     examples = bo.get("/entries/1/examples")

@@ -207,6 +207,10 @@ fn Model.standing(self, entry: EntryId, held: Held) -> Text {
   if @values(entry, held.property).size > 1 { "disputed" } else { "undisputed" }
 }
 
+const entry_lists: [Str] = [
+  "versions", "contributors", "examples", "notes", "claims", "rulings", "drafts", "collections",
+]
+
 fn column(page: Reply, field: Str) -> List<Text> {
   List.filled_by(page.int_at("items.size"), i => page.text_at("items.{i}.{field}"))
 }
@@ -215,9 +219,7 @@ fn Model.compare_entry(self, entry: EntryId, reader: Author) {
   (client, path) = (@members[Int(reader)], "/entries/{entry}")
   gathered = client.get(path)
   live = @versions.filter(version => version.is_live and version.entry == entry)
-  for list in [
-    "versions", "contributors", "examples", "notes", "claims", "rulings", "drafts", "collections",
-  ] {
+  for list in entry_lists {
     page = client.get("{path}/{list}")
     expect page.body == gathered.json_at(list)
     match list {
@@ -331,4 +333,34 @@ test "withdrawing every submission leaves each citation, collection and note" {
       model.compare()
     }
   })
+}
+
+test "each list can be read a page at a time" {
+  with_server(() => {
+    var model = busy_catalog()
+    for step in [Step.add_example(1), :decide(1, :order, 1, 2), :decide(1, :order, 2, 1)] {
+      model.run(step)
+    }
+
+    ann = model.members[0]
+    for path in entry_lists.map(list => "/entries/1/{list}") { expect_pages(ann, path) }
+
+    for path in ["/members", "/entries", "/submissions", "/notes", "/drafts", "/collections"] {
+      expect_pages(ann, path)
+    }
+
+    for path in ["/drafts/1/citations", "/collections/1/entries", "/conflicts"] {
+      expect_pages(model.editor, path)
+    }
+  })
+}
+
+// The first page of one item, and the page after it, make up the whole list.
+fn expect_pages(reader: TestClient, path: Str) {
+  first = reader.get("{path}?limit=1")
+  rest = reader.get("{path}?after={first.text_at("next")}")
+  items = [first.json_at("items.0")]
+    + List.filled_by(rest.int_at("items.size"), i => rest.json_at("items.{i}"))
+  expect first.int_at("items.size") == 1
+  expect reader.get(path).json_at("items") == "[{items.join(",")}]"
 }

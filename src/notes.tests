@@ -56,6 +56,16 @@ test "a note has to say who may see it, and only its author deletes it" {
   })
 }
 
+test "deleting a note leaves its author's others" {
+  with_server(() => {
+    ann = join("ann")
+    _ = submit(ann, 1, 0, 1)
+    (kept, gone) = (write(ann, 1, "private", "A hunch"), write(ann, 1, "private", "A slip"))
+    expect ann.delete("/notes/{gone.text_at("id")}").status() == 204
+    expect ann.get("/notes").json_at("items") == "[{kept.body}]"
+  })
+}
+
 test "the database refuses to share a private note, or to give it to another member" {
   with_server(() => {
     (ann, _) = (join("ann"), join("bo"))

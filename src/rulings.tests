@@ -32,6 +32,19 @@ test "an editor's ruling settles a conflict, and a later one can reverse it" {
   })
 }
 
+test "a ruling that's been replaced stays on record, and accepts nothing" {
+  with_server(() => {
+    (ann, _, ed) = start_dispute()
+    _ = (rule(ed, 1, "order", "1", ["3", "4"]), rule(ed, 1, "order", "2", []))
+    expect standings(ann, 1) == ["disputed", "accepted"]
+
+    record = ann.get("/entries/1/rulings")
+    expect record.text_at("items.0.accepted") == "1"
+    expect record.json_at("items.0.rejected") == `["3","4"]`
+    expect record.text_at("items.0.reason") == "Checked by hand."
+  })
+}
+
 test "a claim that the editor hadn't seen stays in conflict" {
   with_server(() => {
     (ann, bo, ed) = start_dispute()

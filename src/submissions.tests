@@ -24,6 +24,15 @@ test "equivalent forms share an entry, and others don't" {
   })
 }
 
+test "reduced forms that differ in any one coefficient have entries of their own" {
+  with_server(() => {
+    ann = join("ann")
+    for i, (a, b, c) in [(2, 0, 3), (1, 0, 3), (2, 1, 3), (2, 0, 4)] {
+      expect submit(ann, a, b, c).int_at("entry_id") == i + 1
+    }
+  })
+}
+
 test "a form is refused unless it's positive definite and within the limit" {
   with_server(() => {
     ann = join("ann")
