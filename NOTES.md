@@ -35,10 +35,12 @@
 - An entry keeps its number, rulings, citing drafts and collections when all of its versions are
   withdrawn.
 - A property is compared without regard to case or spacing. A value is compared as text, with each
-  run of spaces as one, so "3" and "three" conflict. A submission has one claim on a property.
+  run of spaces as one, so "3" and "three" conflict. Any Unicode space counts, such as a no-break
+  one. A submission has one claim on a property.
 - A claim's `standing` is `undisputed`, `disputed`, `accepted` or `overruled`.
-- A ruling overrules only the claims that are there at the time and whose values it rejects. Any
-  other value is in conflict with it, and so is a rejected one that's claimed again.
+- A ruling is about one property of one entry. It overrules only the claims that are there at the
+  time and whose values it rejects. Any other value is in conflict with it, and so is a rejected one
+  that's claimed again.
 - A ruling may accept a value that nobody claimed, and an editor may rule on their own claim. A
   later ruling replaces it, and both stay on record.
 - The admin is also an editor. A member's role is fixed, and their name is unique without regard to

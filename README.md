@@ -76,11 +76,40 @@ All but `GET /healthz` need a bearer token. Bodies are JSON, and a field with `?
 - An example's value is exact, and its translation gives the same integer, without overflow.
   Different points stay different.
 
-**Checked by the database on every write:** each reduced form has at most one entry, a submission's
-substitution leads to its entry's form, an example has the same value in both forms, and a submitted
-form is never changed or deleted, so a citation always has one to show.
+**Proved,** of withdrawals and private notes, in src/submissions.stet, src/notes.stet and src/main.stet:
+- A withdrawal sends no statement to any table but those of submissions and entries. So it removes no
+  citation or collected entry, and neither reads nor changes a note. It writes once, and only after
+  finding that the submission is the caller's.
+- Only the routes that add or delete them can write to drafts, collections and what they hold. Only
+  submitting and withdrawing can write to submissions.
+- Notes are only reached by adding one, deleting one, listing your own and listing an entry's. None
+  of those returns another member's private note, whatever has been withdrawn. That holds because
+  each note is checked on every call, and one that fails the check gets a 500.
 
-**Only tested:** the routes and their SQL. That covers finding a form's entry, refusing oversized
-input, who may see and change what, what a withdrawal leaves, and conflicts and rulings. One test
-checks that other members get the same replies, byte for byte, whether or not a private note exists.
-test/catalog.py runs the built server with eight members at once, and the largest inputs.
+These proofs know which functions are called, and not what their SQL does. They trust sign-in to
+name the caller, and each function in src/access.stet to give just the table that it's named for, so
+a new function there needs a claim in src/main.stet. That a withdrawal marks the right row, that a
+draft still shows a withdrawn citation, and that no count, order or refusal gives a private note
+away, are only tested. Nothing checks how long a reply takes.
+
+**Checked by the database at each commit,** whichever route or program writes (src/database.stet):
+- Each reduced form has at most one entry, a submission's substitution leads to its entry's form, and
+  an example has the same value in both forms.
+- A submitted form is never changed or deleted, so a citation always has one to show. A citation or a
+  collected entry is never pointed elsewhere. A withdrawal is never undone or redated.
+- A note is on its author's own submission, and never changes, so a private one never becomes shared.
+- A ruling is in the name of an editor or the admin, and nobody's role changes. It stays on record,
+  and is current until a later one on the same entry and property replaces it.
+- A claim's words never change. It's only overruled or restored by a ruling on its own entry,
+  property and value.
+
+**Only tested:** the rest of the routes and their SQL. That covers finding a form's entry, refusing
+oversized input, who may change what, what each list shows, and conflicts and standings.
+- src/model.tests compares every list of an entry, a draft or a collection, and the conflicts, with a
+  plain model, after generated steps. Another member and an editor try each member's change first.
+- src/notes.tests checks that a member, an editor and the admin get the same replies, byte for byte,
+  whether or not a private note exists, before and after a withdrawal. It doesn't have the admin sign
+  in as the author (see NOTES.md).
+- src/main.tests tries each route but the admin's two as a member and as an editor, and searches for
+  requests that break a rule of the database. The gate tries 12 seeds, and `slow/search.sh` all 128.
+- test/catalog.py runs the built server with eight members at once, and the largest inputs.
