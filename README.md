@@ -77,20 +77,20 @@ All but `GET /healthz` need a bearer token. Bodies are JSON, and a field with `?
   Different points stay different.
 
 **Proved,** of withdrawals and private notes, in src/submissions.stet, src/notes.stet and src/main.stet:
-- A withdrawal sends no statement to any table but those of submissions and entries. So it removes no
+- Of the catalog's tables, a withdrawal only reaches submissions and entries. So it removes no
   citation or collected entry, and neither reads nor changes a note. It writes once, and only after
   finding that the submission is the caller's.
-- Only the routes that add or delete them can write to drafts, collections and what they hold. Only
-  submitting and withdrawing can write to submissions.
+- Only the handlers that add or delete them can write to drafts, collections and what they hold. Only
+  those that submit and withdraw can write to submissions.
 - Notes are only reached by adding one, deleting one, listing your own and listing an entry's. None
   of those returns another member's private note, whatever has been withdrawn. That holds because
   each note is checked on every call, and one that fails the check gets a 500.
 
 These proofs know which functions are called, and not what their SQL does. They trust sign-in to
-name the caller, and each function in src/access.stet to give just the table that it's named for, so
-a new function there needs a claim in src/main.stet. That a withdrawal marks the right row, that a
-draft still shows a withdrawn citation, and that no count, order or refusal gives a private note
-away, are only tested. Nothing checks how long a reply takes.
+name the caller, and each function in src/access.stet to give just the table and the rights that it
+does today, so a new function there needs a claim in src/main.stet. That a withdrawal marks the right
+row, that a draft still shows a withdrawn citation, and that no count, order or refusal gives a
+private note away, are only tested. Nothing checks how long a reply takes.
 
 **Checked by the database at each commit,** whichever route or program writes (src/database.stet):
 - Each reduced form has at most one entry, a submission's substitution leads to its entry's form, and
@@ -106,7 +106,7 @@ away, are only tested. Nothing checks how long a reply takes.
 **Only tested:** the rest of the routes and their SQL. That covers finding a form's entry, refusing
 oversized input, who may change what, what each list shows, and conflicts and standings.
 - src/model.tests compares every list of an entry, a draft or a collection, and the conflicts, with a
-  plain model, after generated steps. Another member and an editor try each member's change first.
+  plain model, after generated steps. Others try each change to a member's work first.
 - src/notes.tests checks that a member, an editor and the admin get the same replies, byte for byte,
   whether or not a private note exists, before and after a withdrawal. It doesn't have the admin sign
   in as the author (see NOTES.md).

@@ -20,7 +20,7 @@ import ./notes
 import ./rulings
 import ./submissions
 
-// `withdraw_submission` has the claims about a withdrawal, and no other route can make one.
+// No new route can change a submission, and so get around the claims on `withdraw_submission`.
 claim never uses access.own_submissions except [
   submissions.add_submission,
   submissions.withdraw_submission,
