@@ -76,7 +76,7 @@ All but `GET /healthz` need a bearer token. Bodies are JSON, and a field with `?
 - An example's value is exact, and its translation gives the same integer, without overflow.
   Different points stay different.
 
-**Proved,** of withdrawals and private notes, in src/submissions.stet, src/notes.stet and src/main.stet:
+**Proved,** of what the routes can reach, in src/submissions.stet, src/notes.stet and src/main.stet:
 - Of the catalog's tables, a withdrawal only reaches submissions and entries. So it removes no
   citation or collected entry, and neither reads nor changes a note. It writes once, and only after
   finding that the submission is the caller's.
@@ -85,12 +85,13 @@ All but `GET /healthz` need a bearer token. Bodies are JSON, and a field with `?
 - Notes are only reached by adding one, deleting one, listing your own and listing an entry's. None
   of those returns another member's private note, whatever has been withdrawn. That holds because
   each note is checked on every call, and one that fails the check gets a 500.
+- Only the handler that makes a ruling can write to another member's claims.
 
 These proofs know which functions are called, and not what their SQL does. They trust sign-in to
 name the caller, and each function in src/access.stet to give just the table and the rights that it
-does today, so a new function there needs a claim in src/main.stet. That a withdrawal marks the right
-row, that a draft still shows a withdrawn citation, and that no count, order or refusal gives a
-private note away, are only tested. Nothing checks how long a reply takes.
+does today. A new way to a table doesn't compile until it's listed in src/main.stet. That a
+withdrawal marks the right row, that a draft still shows a withdrawn citation, and that no count,
+order or refusal gives a private note away, are only tested. Nothing checks how long a reply takes.
 
 **Checked by the database at each commit,** whichever route or program writes (src/database.stet):
 - Each reduced form has at most one entry, a submission's substitution leads to its entry's form, and

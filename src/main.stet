@@ -4,6 +4,7 @@
 import cores
 import keys
 import settings
+import sql
 import system
 import server/config
 import server/db { Db, Tx }
@@ -19,6 +20,43 @@ import ./members
 import ./notes
 import ./rulings
 import ./submissions
+
+// Every table's rows come from `sql.any_owned`, so these are the only ways to them, and a new
+// function in access.stet can't get around the claims below. Give it one too before you list it.
+claim never uses sql.any_owned except [
+  access.sign_in,
+  access.profiles,
+  access.members_for_admin,
+  access.entries,
+  access.entries_to_add,
+  access.submissions,
+  access.own_submissions,
+  access.examples,
+  access.own_examples,
+  access.notes_seen_by,
+  access.own_notes,
+  access.drafts,
+  access.own_drafts,
+  access.citations,
+  access.own_citations,
+  access.collections,
+  access.own_collections,
+  access.collected,
+  access.own_collected,
+  access.claims,
+  access.own_claims,
+  access.claims_for_editor,
+  access.rulings,
+  access.rulings_for_editor,
+
+  // These only tell whether the rows in a repeated request's reply are still there.
+  access.Examples.column,
+  access.Notes.column,
+  access.Drafts.column,
+  access.Collections.column,
+  access.Claims.column,
+  access.Rulings.column,
+]
 
 // No new route can change a submission, and so get around the claims on `withdraw_submission`.
 claim never uses access.own_submissions except [
@@ -49,6 +87,9 @@ claim never uses access.own_collections except [
 // no private note of another member's.
 claim never uses access.notes_seen_by except [notes.of_entry]
 claim never uses access.own_notes except [notes.add_note, notes.list_own, notes.delete_note]
+
+// An editor's rights would let any handler delete a member's claim, so only a ruling has them.
+claim never uses access.claims_for_editor except [rulings.add_ruling]
 
 fn add_routes(edit router: http.Router<Text>) {
   members.add_routes(edit router)
