@@ -1,3 +1,4 @@
+import json
 import keys
 import sql
 import server/db { Schema }
@@ -8,10 +9,18 @@ import ./scenes { admin, rule, server_keys }
 
 with scenarios, Keys, keys.KeyChecks = server_keys()
 
-const with_odd_spaces: Sql = """
+// Starts the server on rows from the first release, whose last step was "create_ruling".
+fn after_upgrade(inserts: [Sql], scene: fn()) {
+  test_db.run(main.main, Migrations.steps[..17], inserts: inserts, scene)
+}
+
+const two_submissions: Sql = """
   insert into entry (reduced_a, reduced_b, reduced_c) values (1, 0, 1);
   insert into submission (entry_id, member_id, a, b, c, p, q, r, s)
-  values (1, 1, 1, 0, 1, 1, 0, 0, 1), (1, 1, 1, 0, 1, 1, 0, 0, 1);
+  values (1, 1, 1, 0, 1, 1, 0, 0, 1), (1, 1, 1, 0, 1, 1, 0, 0, 1)
+  """
+
+const with_odd_spaces: Sql = """
   insert into claim (submission_id, property, value)
   values (1, 'class number', '1'), (2, 'class\u{a0}number', '1 \u{2009}or 2'),
     (1, 'class group', 'C1'), (1, 'class\u{a0}group', 'C1');
@@ -21,8 +30,7 @@ const with_odd_spaces: Sql = """
   """
 
 test "claims and rulings that were saved with odd spaces meet the others" {
-  // These are the steps up to "create_ruling".
-  test_db.run(main.main, Migrations.steps[..17], inserts: [with_odd_spaces], () => {
+  after_upgrade([two_submissions, with_odd_spaces], () => {
     expect admin().get("/conflicts").json_at("items")
       == `[{"entry_id":1,"property":"class number","values":["1","1 or 2"]}]`
     entry = admin().get("/entries/1")
@@ -34,18 +42,78 @@ test "claims and rulings that were saved with odd spaces meet the others" {
 
 // Each submission spells one property in two ways, so the second claims can't be respaced.
 const with_both_spellings: Sql = """
-  insert into entry (reduced_a, reduced_b, reduced_c) values (1, 0, 1);
-  insert into submission (entry_id, member_id, a, b, c, p, q, r, s)
-  values (1, 1, 1, 0, 1, 1, 0, 0, 1), (1, 1, 1, 0, 1, 1, 0, 0, 1);
   insert into claim (submission_id, property, value)
   values (1, 'class group', 'C1'), (1, 'class\u{a0}group', 'C1'),
     (2, 'class group', 'C1'), (2, 'class\u{a0}group', 'C2')
   """
 
 test "an editor can settle a conflict between claims that kept an odd spelling" {
-  test_db.run(main.main, Migrations.steps[..17], inserts: [with_both_spellings], () => {
+  after_upgrade([two_submissions, with_both_spellings], () => {
     listed = admin().get("/conflicts").text_at("items.0.property")
     expect rule(admin(), 1, listed, "C1", ["C2"]).status() == 201
+    expect admin().get("/conflicts").json_at("items") == "[]"
+  })
+}
+
+// ## Any catalog that the first release saved
+
+// These all read the same, and the first release kept them apart.
+const spellings: [Str] = ["class group", "class\u{a0}group", "class\u{2009}group"]
+const values: [Str] = ["C4", "C2 x C2", "C2\u{a0}x C2"]
+
+type Spelling = Int where 0 <= it < spellings.size
+type Value = Int where 0 <= it < values.size
+type SubmissionId = Int where 1 <= it <= 2
+
+type OldStep =
+  | claimed(SubmissionId, Spelling, Value)
+  | ruled(Spelling, accepted: Value)  // It rejects the other values.
+
+type OldSteps = List<OldStep> where it.size <= 8
+
+// The rows that the first release saved for these steps. Two submissions then disagree under each
+// spelling that they haven't yet used.
+fn old_catalog(steps: OldSteps) -> List<Sql> {
+  var all_steps: List<OldStep> = steps
+  for spelling in 0..spellings.size {
+    for id in 1..=2 { all_steps.push(:claimed(id, spelling, id - 1)) }
+  }
+
+  var inserts: List<Sql> = [two_submissions]
+  for step in all_steps {
+    match step {
+      :claimed(id, spelling, value) => inserts.push("""
+        insert into claim (submission_id, property, value)
+        values ({id}, {spellings[spelling]}, {values[value]}) on conflict do nothing
+        """)
+      :ruled(spelling, value) => {
+        (property, accepted) = (spellings[spelling], values[value])
+        rejected = values.filter(other => other != accepted)
+        inserts.push(
+          "update claim set is_overruled = (value <> {accepted}) where property = {property}"
+        )
+        inserts.push("update ruling set is_current = false where property = {property}")
+        inserts.push("""
+          insert into ruling (entry_id, editor_id, property, accepted, rejected, reason)
+          values (1, 1, {property}, {accepted}, {rejected}::text[], 'Checked by hand.')
+          """)
+      }
+    }
+  }
+
+  inserts
+}
+
+test "an editor can settle each conflict that an upgrade leaves, as it's listed" (steps: OldSteps) {
+  set_time_limit(5m)
+  after_upgrade(old_catalog(steps), () => {
+    conflicts = admin().get("/conflicts")
+    for i in 0..conflicts.int_at("items.size") {
+      var rejected = json.decode<List<Text>>(conflicts.json_at("items.{i}.values"))
+      (property, accepted) = (conflicts.text_at("items.{i}.property"), rejected.remove(0))
+      expect rule(admin(), 1, property, accepted, rejected).text_at("property") == property
+    }
+
     expect admin().get("/conflicts").json_at("items") == "[]"
   })
 }
