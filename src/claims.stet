@@ -41,11 +41,17 @@ fn positions() -> sql.Rows<Position> {
     """
 }
 
-pub fn has_position(edit tx: Tx, entry_id: Int, property: Str) -> Bool {
-  tx.one<Int>("""
-    select 1 from {positions()} held where entry_id = {entry_id} and property = {property} limit 1
+// The property that an editor means, among those of an entry's claims and rulings. An exact match
+// comes first, since an earlier release may have saved a spelling that isn't normal today.
+pub fn find_property(edit tx: Tx, entry_id: Int, sent: Str) -> Text? {
+  tx.one<Text>("""
+    select property from (
+      select entry_id, property from {live_claims()} live
+      union all
+      select entry_id, property from {access.rulings()} where is_current) listed
+    where entry_id = {entry_id} and property in ({sent}, {normal_property(sent)})
+    order by (property = {sent}) desc limit 1
     """)
-    is not none
 }
 
 type Standing = undisputed | disputed | accepted | overruled

@@ -9,7 +9,7 @@ import server/row
 import server/row_ids { Id }
 import server/verbs { Verbs }
 import ./access { Editor, Rulings }
-import ./claims { normal_property, normal_value }
+import ./claims { normal_value }
 import ./inputs { Line, Paragraphs }
 
 pub fn add_routes(edit router: http.Router<Text>) {
@@ -47,15 +47,14 @@ data NewRuling is Json {
 }
 
 fn add_ruling(editor: Editor, edit tx: Tx, id: Int, new: NewRuling) -> Created<Ruling> {
-  (property, accepted) = (normal_property(new.property), normal_value(new.accepted))
+  accepted = normal_value(new.accepted)
   rejected = new.rejected.map(value => normal_value(value))
   if rejected.has(accepted) {
     fail error.bad_request("A value can't be both accepted and rejected.")
   }
 
-  if not claims.has_position(edit tx, id, property) {
-    fail error.not_found("That entry has no claim or ruling on that property.")
-  }
+  property = claims.find_property(edit tx, id, new.property)
+    else fail error.not_found("That entry has no claim or ruling on that property.")
 
   live = access.live_submissions().where("entry_id = {id}")
   tx.execute("""

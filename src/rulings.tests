@@ -2,6 +2,7 @@ import keys
 import sql
 import tasks
 import server/scenarios { TestClient }
+import ./claims { normal_property }
 import ./scenes {
   breaks, join, make_claim, rule, server_keys, standings, submit, with_server, withdraw,
 }
