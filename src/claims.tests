@@ -33,6 +33,16 @@ test "a space that's pasted from a paper doesn't hide a conflict, or make one" {
   })
 }
 
+test "a soft hyphen that's pasted from a paper doesn't hide a conflict" {
+  with_server(() => {
+    (ann, bo) = (join("ann"), join("bo"))
+    _ = (submit(ann, 1, 0, 1), submit(bo, 2, 2, 1))
+    _ = (make_claim(ann, 1, "class number", "1"), make_claim(bo, 2, "class num\u{ad}ber", "2"))
+    expect join("ed", "editor").get("/conflicts").json_at("items")
+      == `[{"entry_id":1,"property":"class number","values":["1","2"]}]`
+  })
+}
+
 test "a conflict ends when one side is deleted or withdrawn" {
   with_server(() => {
     (ann, bo, ed) = (join("ann"), join("bo"), join("ed", "editor"))
