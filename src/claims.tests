@@ -1,7 +1,9 @@
 import keys
 import tasks
 import server/scenarios
-import ./scenes { join, make_claim, server_keys, standings, submit, with_server, withdraw }
+import ./scenes {
+  invisibles, join, make_claim, server_keys, standings, submit, with_server, withdraw,
+}
 
 with scenarios, Keys, keys.KeyChecks = server_keys()
 
@@ -40,6 +42,24 @@ test "a soft hyphen that's pasted from a paper doesn't hide a conflict" {
     _ = (make_claim(ann, 1, "class number", "1"), make_claim(bo, 2, "class num\u{ad}ber", "2"))
     expect join("ed", "editor").get("/conflicts").json_at("items")
       == `[{"entry_id":1,"property":"class number","values":["1","2"]}]`
+  })
+}
+
+test "no invisible character changes a property, wherever it is" (typed: Line, place: u8) {
+  chars = typed.char_list()
+  at = Int(place) % (chars.size + 1)
+  for invisible in invisibles().chars {
+    var pasted: Text = typed
+    pasted.insert(chars[..at].sum(c => c.utf8_size()), "{invisible}")
+    expect normal_property(pasted) == normal_property(typed)
+  }
+}
+
+test "a property with nothing to see is refused" {
+  with_server(() => {
+    ann = join("ann")
+    _ = submit(ann, 1, 0, 1)
+    expect make_claim(ann, 1, "\u{200b} {invisibles()}", "1").status() == 400
   })
 }
 

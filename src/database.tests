@@ -5,7 +5,7 @@ import server/db { Schema }
 import server/scenarios
 import server/test_db
 import ./main
-import ./scenes { admin, rule, server_keys }
+import ./scenes { admin, invisibles, rule, server_keys }
 
 with scenarios, Keys, keys.KeyChecks = server_keys()
 
@@ -55,10 +55,33 @@ test "an editor can settle a conflict between claims that kept an odd spelling" 
   })
 }
 
+test "a property that was saved with invisible characters meets one without them" {
+  (plain, pasted) = each(
+    ("class group", "{invisibles()} class {invisibles()} group {invisibles()}"),
+    ("période", "pe\u{ad}\u{301}riode"),
+  )
+
+  claims: Sql = """
+    insert into claim (submission_id, property, value)
+    values (1, {plain}, '1'), (2, {pasted}, '2'), (2, {invisibles()}, '3')
+    """
+
+  after_upgrade([two_submissions, claims], () => {
+    expect admin().get("/conflicts").text_at("items.0.property") == plain
+    expect admin().get("/entries/1/claims").text_at("items.2.property") == invisibles()
+  })
+}
+
 // ## Any catalog that the first release saved
 
 // These all read the same, and the first release kept them apart.
-const spellings: [Str] = ["class group", "class\u{a0}group", "class\u{2009}group"]
+const spellings: [Str] = [
+  "class group",
+  "class\u{a0}group",
+  "class gr\u{ad}oup",
+  "class\u{2009}group",
+]
+
 const values: [Str] = ["C4", "C2 x C2", "C2\u{a0}x C2"]
 
 type Spelling = Int where 0 <= it < spellings.size
@@ -115,5 +138,23 @@ test "an editor can settle each conflict that an upgrade leaves, as it's listed"
     }
 
     expect admin().get("/conflicts").json_at("items") == "[]"
+  })
+}
+
+test "an upgrade keeps every claim and ruling, and brings their spellings together" (
+  steps: OldSteps,
+) {
+  set_time_limit(5m)
+  after_upgrade(old_catalog(steps), () => {
+    expect test_db.rows("select id from claim").size == 2 * spellings.size
+    expect test_db.rows("select id from claim where property = 'class group'").size == 2
+
+    rulings = admin().get("/entries/1/rulings")
+    count = steps.count(step => step is :ruled(_, _))
+    expect rulings.int_at("items.size") == count
+    for i in 0..count {
+      expect rulings.text_at("items.{i}.property") == "class group"
+      expect rulings.json_at("items.{i}.is_current") == "{i == count - 1}"
+    }
   })
 }

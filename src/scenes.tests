@@ -3,6 +3,7 @@
 import json
 import keys { FakeKeys }
 import sql
+import unicode
 import server/db { Schema }
 import server/scenarios { Reply, TestClient, as_user }
 import server/test_db
@@ -51,6 +52,12 @@ pub fn rule(
 ) -> Reply {
   body = json.object().put("property", property).put("accepted", accepted).put("rejected", rejected)
   editor.post("/entries/{entry_id}/rulings", body.put("reason", "Checked by hand.").finish())
+}
+
+// The first and the last of each range of characters that Unicode says are invisible.
+pub fn invisibles() -> Text {
+  ends = unicode.property_ranges("Default_Ignorable_Code_Point") else panic("it's in Unicode")
+  ends.filter_map(code => Char.of(u32(code))).map(c => "{c}").join("")
 }
 
 pub fn ids(page: Reply) -> List<Int> {
