@@ -22,7 +22,11 @@ pub fn add_routes(edit router: http.Router<Text>) {
 // A value's case counts, since it may be a formula in which x and X differ.
 pub fn normal_value(typed: Str) -> Text { unicode.words(typed).join(" ") }
 
-pub fn normal_property(typed: Str) -> Text { unicode.name_key(normal_value(typed)) }
+// Pasted text can have invisible characters, such as soft hyphens, which mustn't hide a conflict.
+pub fn normal_property(typed: Str) -> Text {
+  visible = unicode.split_where(typed, c => unicode.is_default_ignorable(c)).join("")
+  unicode.name_key(normal_value(visible))
+}
 
 expect normal_value(" C2  x\tC2 ") == "C2 x C2"
 expect normal_property("Class  Number ") == "class number"
@@ -91,7 +95,8 @@ pub fn of_entry(edit tx: Tx, entry_id: Int, wanted: PageRequest) -> Page<Claim> 
   tx.page<Claim>(live_claims().where("entry_id = {entry_id}"), "id", wanted)
 }
 
-data NewClaim is Json { property: Line, value: Line }
+type TypedProperty = Line where not normal_property(it).is_empty(), "must have a visible character"
+data NewClaim is Json { property: TypedProperty, value: Line }
 
 fn add_claim(member: Member, edit tx: Tx, id: Int, new: NewClaim) -> Created<Claim> {
   _ = submissions.find_to_extend(edit tx, member, id)

@@ -264,5 +264,44 @@ pub Migrations is db.Schema {
             else new.value = ruling.accepted end)
         """,
     ),
+
+    // Properties used to keep their invisible characters. Two rules are lifted to take those out.
+    // Where current rulings then meet, the latest stands. Where a submission's claims would, only
+    // one gets the normal spelling. A property with nothing visible stays as it is.
+    db_rules.drop("claim_is_final"),
+    db_rules.drop("ruling_is_final"),
+    db.step(
+      "drop_invisible_characters",
+      """
+        create function visible(text) returns text language sql immutable return coalesce(
+          nullif(normalize(btrim(regexp_replace(regexp_replace($1,
+            '[\\u00ad\\u034f\\u061c\\u115f\\u1160\\u17b4\\u17b5\\u180b-\\u180f\\u200b-\\u200f'
+            || '\\u202a-\\u202e\\u2060-\\u206f\\u3164\\ufe00-\\ufe0f\\ufeff\\uffa0\\ufff0-\\ufff8'
+            || '\\U0001bca0-\\U0001bca3\\U0001d173-\\U0001d17a\\U000e0000-\\U000e0fff]',
+            '', 'g'), ' +', ' ', 'g'))), ''),
+          $1);
+        update ruling set property = visible(property), is_current = (id = latest.last_id)
+          from (select visible(property) as name, max(id) as last_id from ruling group by 1) latest
+          where latest.name = visible(property) and (property <> latest.name or is_current);
+        update claim set property = visible(property)
+          where property <> visible(property) and id in (
+            select distinct on (submission_id, visible(property)) id from claim
+            order by submission_id, visible(property), property <> visible(property), id);
+        drop function visible
+        """,
+    ),
+    db_rules.on_update(
+      "claim_keeps_its_words",
+      "claim",
+      "(new.submission_id, new.property, new.value) = (old.submission_id, old.property, old.value)",
+    ),
+    db_rules.on_update(
+      "ruling_keeps_its_words",
+      "ruling",
+      """
+        (new.entry_id, new.editor_id, new.property, new.accepted, new.rejected, new.reason)
+          = (old.entry_id, old.editor_id, old.property, old.accepted, old.rejected, old.reason)
+        """,
+    ),
   ]
 }
