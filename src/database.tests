@@ -5,7 +5,7 @@ import server/db { Schema }
 import server/scenarios
 import server/test_db
 import ./main
-import ./scenes { admin, invisibles, rule, server_keys }
+import ./scenes { admin, invisibles, rule, server_keys, standings }
 
 with scenarios, Keys, keys.KeyChecks = server_keys()
 
@@ -69,6 +69,20 @@ test "a property that was saved with invisible characters meets one without them
   after_upgrade([two_submissions, claims], () => {
     expect admin().get("/conflicts").text_at("items.0.property") == plain
     expect admin().get("/entries/1/claims").text_at("items.2.property") == invisibles()
+  })
+}
+
+// The two values looked the same but were in conflict, so an editor chose one.
+const with_twin_overruled: Sql = """
+  insert into claim (submission_id, property, value, is_overruled)
+  values (1, 'group', 'C2 x C2', false), (2, 'group', 'C2\u{a0}x C2', true);
+  insert into ruling (entry_id, editor_id, property, accepted, rejected, reason)
+  values (1, 1, 'group', 'C2 x C2', array['C2\u{a0}x C2'], 'They agree.')
+  """
+
+test "a claim that an upgrade gives the accepted value is accepted" {
+  after_upgrade([two_submissions, with_twin_overruled], () => {
+    expect standings(admin(), 1) == ["accepted", "accepted"]
   })
 }
 
