@@ -280,9 +280,10 @@ pub Migrations is db.Schema {
             || '\\U0001bca0-\\U0001bca3\\U0001d173-\\U0001d17a\\U000e0000-\\U000e0fff]',
             '', 'g'), ' +', ' ', 'g'))), ''),
           $1);
-        update ruling set property = visible(property), is_current = (id = latest.last_id)
-          from (select visible(property) as name, max(id) as last_id from ruling group by 1) latest
-          where latest.name = visible(property) and (property <> latest.name or is_current);
+        update ruling set property = visible(property), is_current = false
+          where is_current and id not in (
+            select max(id) from ruling group by entry_id, visible(property));
+        update ruling set property = visible(property) where property <> visible(property);
         update claim set property = visible(property)
           where property <> visible(property) and id in (
             select distinct on (submission_id, visible(property)) id from claim

@@ -72,6 +72,21 @@ test "a property that was saved with invisible characters meets one without them
   })
 }
 
+const with_rulings_to_merge: Sql = """
+  insert into entry (reduced_a, reduced_b, reduced_c) values (1, 0, 2);
+  insert into ruling (entry_id, editor_id, property, accepted, rejected, reason)
+  values (2, 1, 'class group', 'C1', array[]::text[], 'Another entry'),
+    (1, 1, 'genus', 'principal', array[]::text[], 'Another property'),
+    (1, 1, 'class\u{a0}group', 'C2', array[]::text[], 'First'),
+    (1, 1, 'class gr\u{ad}oup', 'C1', array[]::text[], 'Second')
+  """
+
+test "an upgrade only replaces a ruling by a later one on its own entry and property" {
+  after_upgrade([two_submissions, with_rulings_to_merge], () => {
+    expect test_db.rows("select reason from ruling where not is_current") == [["First"]]
+  })
+}
+
 // The two values looked the same but were in conflict, so an editor chose one.
 const with_twin_overruled: Sql = """
   insert into claim (submission_id, property, value, is_overruled)
