@@ -187,3 +187,17 @@ test "an upgrade keeps every claim and ruling, and brings their spellings togeth
     }
   })
 }
+
+test "after an upgrade, a claim is accepted just if a current ruling has its words" (
+  steps: OldSteps,
+) {
+  set_time_limit(5m)
+  after_upgrade(old_catalog(steps), () => {
+    accepted = test_db.rows("select property, accepted from ruling where is_current")
+    claims = admin().get("/entries/1/claims")
+    for i, standing in standings(admin(), 1) {
+      words = ["property", "value"].map(field => some(claims.text_at("items.{i}.{field}")))
+      expect (standing == "accepted") == accepted.has(words)
+    }
+  })
+}
