@@ -304,5 +304,16 @@ pub Migrations is db.Schema {
           = (old.entry_id, old.editor_id, old.property, old.accepted, old.rejected, old.reason)
         """,
     ),
+
+    // Bringing spellings together can give an overruled claim the words that a ruling accepts.
+    db.step(
+      "restore_accepted_claims",
+      """
+        update claim set is_overruled = false where is_overruled and exists (
+          select 1 from submission join ruling on ruling.entry_id = submission.entry_id
+          where submission.id = claim.submission_id and ruling.is_current
+          and ruling.property = claim.property and ruling.accepted = claim.value)
+        """,
+    ),
   ]
 }
