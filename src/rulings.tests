@@ -127,6 +127,13 @@ test "a ruling has to make sense" {
   })
 }
 
+test "a ruling that rejects thousands of values is refused" {
+  with_server(() => {
+    (_, _, ed) = start_dispute()
+    expect rule(ed, 1, "order", "1", List.filled(32_000, "2")).status() == 400
+  })
+}
+
 test "when two editors rule at once, one ruling stands in full" {
   with_server(() => {
     (ann, _, ed) = start_dispute()
