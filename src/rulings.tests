@@ -1,3 +1,4 @@
+import json
 import keys
 import sql
 import tasks
@@ -131,6 +132,41 @@ test "a ruling that rejects thousands of values is refused" {
   with_server(() => {
     (_, _, ed) = start_dispute()
     expect rule(ed, 1, "order", "1", List.filled(32_000, "2")).status() == 400
+  })
+}
+
+type Count = Int where 0 <= it <= 10_000
+
+test "a ruling keeps all of up to 100 values, and one with more changes nothing" (drawn: Count) {
+  set_time_limit(5m)
+  with_server(() => {
+    (ann, _, ed) = start_dispute()
+    for count in [drawn, 101, 100] {
+      (before, rejected) = (ann.get("/entries/1").body, List.filled_by(count, i => "{i + 2}"))
+      reply = rule(ed, 1, "order", "1", rejected)
+      if count <= 100 {
+        expect reply.json_at("rejected") == json.encode(rejected)
+      } else {
+        expect reply.status() == 400 and ann.get("/entries/1").body == before
+      }
+    }
+  })
+}
+
+test "a conflict with more values than one ruling can reject is settled by two" {
+  set_time_limit(5m)
+  with_server(() => {
+    (ann, bo, ed) = start_dispute()
+    for id in 3..=102 {
+      _ = (submit(bo, 1, 0, 1), make_claim(bo, id, "order", "{id}"))
+    }
+
+    _ = rule(ed, 1, "order", "1", List.filled_by(100, i => "{i + 2}"))
+    expect ed.get("/conflicts").json_at("items.0.values") == `["1","102"]`
+
+    _ = rule(ed, 1, "order", "1", ["102"])
+    expect ed.get("/conflicts").json_at("items") == "[]"
+    expect standings(ann, 1)[..2] == ["accepted", "overruled"]
   })
 }
 
