@@ -62,6 +62,7 @@ All but `GET /healthz` need a bearer token. Bodies are JSON, and a field with `?
 - Coefficients and coordinates go up to ±1,000,000,000. Names, titles and a claim's parts have up to
   200 characters, and notes, comments and reasons 10,000. More gets 400, and a body over 128 KiB 413.
   A ruling's `property` may have 800, since one is listed with its case folded, as "ß" is to "ss".
+- A ruling rejects up to 100 values. To reject more, make another.
 - Values and discriminants are sent as strings of digits, so that no JSON reader rounds them.
 - A list has up to 100 `items`. If it has a `next`, pass that as `?after=`. It also takes `?limit=`.
 - A write that's repeated with the same `Idempotency-Key` header is done once, except for the two

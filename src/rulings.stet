@@ -37,12 +37,15 @@ type ListedProperty = Text
   where not unicode.trim(it).is_empty() and it.char_count() <= 800,
     "must have 1 to 800 characters, and not be blank"
 
+// A later ruling can reject more, since it leaves these overruled.
+type Rejected = List<Line> where it.size <= 100, "must have at most 100 values"
+
 // The editor names the values to reject, so one that's claimed while they decide isn't overruled
 // unseen. It stays in conflict with the ruling.
 data NewRuling is Json {
   property: ListedProperty,
   accepted: Line,
-  rejected: List<Line>,
+  rejected: Rejected,
   reason: Paragraphs,
 }
 
