@@ -4,14 +4,20 @@
 - **What is a claim?** Taken as a property and its value, such as "class number" and "3", said of
   the whole equivalence class. Two claims conflict if they give one property of one entry different
   values. The service doesn't judge whether a claim is true.
+- **Should properties come from a list?** They're free text, with case ignored. So "h(D)" and "H(D)"
+  are one property, while "r(5)" and "r (5)" are two, whose claims never conflict. A list kept by
+  the editors would settle both.
 - **What is oversized?** Taken as a coefficient or an example's coordinate beyond ±1,000,000,000.
 - **What does a citation keep after a withdrawal?** The form as it was cited, its substitution and
   its entry. The submission's examples, claims and shared notes leave the catalog.
 - **Are drafts private?** An entry lists its citing drafts, so a draft is taken to be a title and
   its citations, which the whole group sees. Its text is kept elsewhere. Collections are the same.
 - **May the admin be trusted with private notes?** No route shows them to an editor or the admin.
-  But the admin replaces lost tokens, and so could sign in as a member, whose own token then stops
-  working.
+  But the admin replaces lost tokens, and so can sign in as a member, read their private notes and
+  withdraw their work. The member's own token then stops working. The alternative is that a new
+  token doesn't open earlier private notes, so that a member who loses a token loses those too.
+- **Is it a secret that private notes exist?** No reply shows it, but thousands of them make their
+  entry measurably slower for others to read. Only the replies are taken to matter.
 
 ## Rules that must always hold
 1. Two submissions share an entry exactly when their reduced forms match, which is exactly when
@@ -34,15 +40,19 @@
   still read its form and who sent it. Its author keeps its notes, in `GET /notes`.
 - An entry keeps its number, rulings, citing drafts and collections when all of its versions are
   withdrawn.
-- A property is compared without regard to case or spacing. A value is compared as text, with each
-  run of spaces as one, so "3" and "three" conflict. Any Unicode space counts, such as a no-break
-  one. A submission has one claim on a property.
+- In a property or a value, each run of spaces counts as one, and any Unicode space is a space. A
+  property's case and invisible characters are ignored too, and one with nothing visible is refused.
+  Values are otherwise compared exactly, so "3" and "three" conflict, as do two that only look alike.
+- A submission has one claim on a property. If an earlier release let it spell one in several ways,
+  the extra claims keep their spellings, as properties of their own that can be ruled on as listed.
 - A claim's `standing` is `undisputed`, `disputed`, `accepted` or `overruled`.
 - A ruling is about one property of one entry. It overrules only the claims that are there at the
   time and whose values it rejects. Any other value is in conflict with it, and so is a rejected one
   that's claimed again.
 - A ruling may accept a value that nobody claimed, and an editor may rule on their own claim. A
-  later ruling replaces it, and both stay on record.
+  later ruling replaces it, and both stay on record. An overruled claim stays so until a ruling
+  accepts its value.
 - The admin is also an editor. A member's role is fixed, and their name is unique without regard to
   case. To shut a member out, replace their token.
 - Members are trusted not to fill the database, so there are no quotas.
+- `GET /healthz` says that the server is up, and doesn't ask the database.

@@ -102,8 +102,8 @@ order or refusal gives a private note away, are only tested. Nothing checks how 
 - A note is on its author's own submission, and never changes, so a private one never becomes shared.
 - A ruling is in the name of an editor or the admin, and nobody's role changes. It stays on record,
   and is current until a later one on the same entry and property replaces it.
-- A claim's words never change. It's only overruled or restored by a ruling on its own entry,
-  property and value.
+- A claim's words never change, unless a migration lifts that rule. It's only overruled or restored
+  by a ruling on its own entry, property and value.
 
 **Only tested:** the rest of the routes and their SQL. That covers finding a form's entry, refusing
 oversized input, who may change what, what each list shows, and conflicts and standings.
@@ -114,4 +114,6 @@ oversized input, who may change what, what each list shows, and conflicts and st
   in as the author (see NOTES.md).
 - src/main.tests tries each route but the admin's two as a member and as an editor, and searches for
   requests that break a rule of the database. The gate tries 12 seeds, and `slow/search.sh` all 128.
+- src/database.tests upgrades generated catalogs from the first release. No claim or ruling is lost,
+  the accepted claims are those that the rulings accept, and each conflict can be settled.
 - test/catalog.py runs the built server with eight members at once, and the largest inputs.
