@@ -95,7 +95,9 @@ pub fn of_entry(edit tx: Tx, entry_id: Int, wanted: PageRequest) -> Page<Claim> 
   tx.page<Claim>(live_claims().where("entry_id = {entry_id}"), "id", wanted)
 }
 
-type TypedProperty = Line where not normal_property(it).is_empty(), "must have a visible character"
+pub type TypedProperty = Line
+  where not normal_property(it).is_empty(), "must have a visible character"
+
 data NewClaim is Json { property: TypedProperty, value: Line }
 
 fn add_claim(member: Member, edit tx: Tx, id: Int, new: NewClaim) -> Created<Claim> {

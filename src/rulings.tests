@@ -3,7 +3,7 @@ import keys
 import sql
 import tasks
 import server/scenarios { TestClient }
-import ./claims { normal_property }
+import ./claims { TypedProperty, normal_property }
 import ./scenes {
   breaks, join, make_claim, rule, server_keys, standings, submit, with_server, withdraw,
 }
@@ -114,7 +114,9 @@ test "an editor can rule on a property as it's listed, even if that's longer tha
 
 test "a claim's words still name it when an editor sends them back" (typed: Line) {
   (property, value) = (normal_property(typed), normal_value(typed))
-  expect ListedProperty.of(copy property) is not none and normal_property(property) == property
+  is_refused = TypedProperty.of(copy typed) is none
+  expect (ListedProperty.of(copy property) is none) == is_refused
+  expect normal_property(property) == property
   expect Line.of(copy value) is not none and normal_value(value) == value
 }
 
