@@ -1,6 +1,6 @@
 import keys
 import tasks
-import server/scenarios
+import server/scenarios { TestClient }
 import ./scenes {
   invisibles, join, make_claim, server_keys, standings, submit, with_server, withdraw,
 }
@@ -95,5 +95,30 @@ test "claims that are made at once still conflict" {
     })
 
     expect join("ed", "editor").get("/conflicts").json_at("items.0.values") == `["0","1","2"]`
+  })
+}
+
+// Ann's submission 1 and Bob's 2 share entry 1. Returns them and an editor.
+fn share_entry() -> (TestClient, TestClient, TestClient) {
+  (ann, bob) = (join("ann"), join("bob"))
+  _ = (submit(ann, 1, 0, 3), submit(bob, 3, 0, 1))
+  (ann, bob, join("ed", "editor"))
+}
+
+test "a claim about H(D) isn't quoted as one about h(d)" {
+  with_server(() => {
+    (ann, bob, ed) = share_entry()
+    _ = make_claim(ann, 1, "h(D)", "1")
+    made = make_claim(bob, 2, "H(D)", "4/3")
+    expect standings(ann, 1) == ["disputed", "disputed"]
+    expect made.text_at("property") == "h(d)"
+    expect made.text_at("written") == "H(D)"
+    expect ann.get("/entries/1").text_at("claims.items.1.written") == "H(D)"
+    expect ann.get("/entries/1/claims").text_at("items.1.written") == "H(D)"
+    expect ed.get("/conflicts").json_at("items.0.written") == `["h(D)","H(D)"]`
+
+    _ = bob.delete("/claims/2")
+    expect make_claim(bob, 2, "Hurwitz class number", "4/3").status() == 201
+    expect ed.get("/conflicts").json_at("items") == "[]"
   })
 }
