@@ -1,8 +1,9 @@
+import json
 import keys
 import tasks
 import server/scenarios { TestClient }
 import ./scenes {
-  invisibles, join, make_claim, server_keys, standings, submit, with_server, withdraw,
+  column, invisibles, join, make_claim, rule, server_keys, standings, submit, with_server, withdraw,
 }
 
 with scenarios, Keys, keys.KeyChecks = server_keys()
@@ -121,4 +122,55 @@ test "a claim about H(D) isn't quoted as one about h(d)" {
     expect make_claim(bob, 2, "Hurwitz class number", "4/3").status() == 201
     expect ed.get("/conflicts").json_at("items") == "[]"
   })
+}
+
+test "spaces still count in values, and a conflict quotes those in its properties" {
+  with_server(() => {
+    (ann, bob, ed) = share_entry()
+    _ = (make_claim(ann, 1, "Minimum at", "(1, 0)"), make_claim(bob, 2, "minimum  at", "(1,0)"))
+    expect ed.get("/conflicts").json_at("items.0.written") == `["Minimum at","minimum  at"]`
+  })
+}
+
+test "a conflict has each spelling of its claims once, oldest first" {
+  with_server(() => {
+    (ann, bob, ed) = share_entry()
+    _ = (make_claim(ann, 1, "Order", "1"), make_claim(bob, 2, "ORDER", "2"))
+    _ = (submit(bob, 1, 2, 4), make_claim(bob, 3, "order", "2"))
+    _ = (submit(bob, 4, 2, 1), make_claim(bob, 4, "order", "2"))
+    expect ed.get("/conflicts").json_at("items.0.written") == `["Order","ORDER","order"]`
+
+    _ = withdraw(bob, 2)
+    expect ed.get("/conflicts").json_at("items.0.written") == `["Order","order"]`
+
+    // A spelling's place is that of its oldest claim that isn't overruled, and a ruling has none.
+    _ = (submit(ann, 1, 0, 3), make_claim(ann, 5, "Order", "3"))
+    expect ed.get("/conflicts").json_at("items.0.written") == `["Order","order"]`
+    _ = rule(ed, 1, "oRDER", "2", ["1"])
+    expect ed.get("/conflicts").json_at("items.0.written") == `["order","Order"]`
+    _ = (bob.delete("/claims/3"), bob.delete("/claims/4"))
+    expect ed.get("/conflicts").json_at("items.0.written") == `["Order"]`
+  })
+}
+
+fn expect_quoted(typed: Str) {
+  with_server(() => {
+    (ann, bob, ed) = share_entry()
+    expect make_claim(ann, 1, typed, "1").text_at("written") == typed
+    _ = make_claim(bob, 2, typed, "2")
+    expect json.decode<List<Text>>(ed.get("/conflicts").json_at("items.0.written")) == [typed]
+
+    expect rule(ed, 1, typed, "2", ["1"]).status() == 201
+    expect column(bob.get("/entries/1/claims"), "written") == [typed, typed]
+    expect bob.get("/entries/1").text_at("claims.items.0.written") == typed
+  })
+}
+
+test "any property is quoted exactly as it was sent" (typed: TypedProperty) {
+  set_time_limit(5m)
+  expect_quoted(typed)
+}
+
+test "a property is quoted exactly, even if folding or a SQL array would change it" {
+  expect_quoted(each("Δ", " Pe\u{301}\u{ad}riode\u{a0}\t", "NULL", `{"a", \b}`))
 }

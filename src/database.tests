@@ -5,7 +5,7 @@ import server/db { Schema }
 import server/scenarios
 import server/test_db
 import ./main
-import ./scenes { admin, invisibles, rule, server_keys, standings }
+import ./scenes { admin, column, invisibles, rule, server_keys, standings }
 
 with scenarios, Keys, keys.KeyChecks = server_keys()
 
@@ -52,6 +52,13 @@ test "an editor can settle a conflict between claims that kept an odd spelling" 
     listed = admin().get("/conflicts").text_at("items.0.property")
     expect rule(admin(), 1, listed, "C1", ["C2"]).status() == 201
     expect admin().get("/conflicts").json_at("items") == "[]"
+  })
+}
+
+test "a saved claim is quoted as it was listed" {
+  after_upgrade([two_submissions, with_both_spellings], () => {
+    expect column(admin().get("/entries/1/claims"), "written")
+      == ["class group", "class\u{a0}group", "class group", "class\u{a0}group"]
   })
 }
 

@@ -4,7 +4,7 @@ import json
 import keys
 import server/scenarios { Reply, TestClient }
 import ./scenes {
-  ids, join, make_claim, rule, server_keys, standings, submit, with_server, withdraw,
+  column, ids, join, make_claim, rule, server_keys, standings, submit, with_server, withdraw,
 }
 
 with scenarios, Keys, keys.KeyChecks = server_keys()
@@ -12,6 +12,7 @@ with scenarios, Keys, keys.KeyChecks = server_keys()
 type Author = ann | bo
 type EntryId = Int where 1 <= it <= 2
 type Property = order | genus
+type Spelling = plain | capitals | padded
 type Value = Int where 1 <= it <= 3
 type Slot = Int where 0 <= it <= 11  // A position in one of the model's lists, which wraps around.
 
@@ -25,7 +26,7 @@ type Step =
   | withdraw(Slot)
   | add_example(Slot)
   | add_note(Slot, is_private: Bool)
-  | add_claim(Slot, Property, Value)
+  | add_claim(Slot, Property, Spelling, Value)
   | delete_part(Slot)
   | decide(EntryId, Property, accepted: Value, rejected: Value)
   | add_shelf(Author, ShelfKind)
@@ -36,7 +37,7 @@ type Step =
 type Steps = List<Step> where it.size <= 12
 
 data Version { id: Int, author: Author, entry: EntryId, is_live: Bool = true }
-data Held { property: Property, value: Value, is_overruled: Bool = false }
+data Held { property: Property, spelling: Spelling, value: Value, is_overruled: Bool = false }
 type Content = example | note(is_private: Bool) | held(Held)
 
 // Something that's attached to the version at that position.
@@ -60,6 +61,14 @@ fn Part.list(self) -> Str {
     :example => "examples"
     :note(_) => "notes"
     :held(_) => "claims"
+  }
+}
+
+fn Held.written(self) -> Text {
+  match @spelling {
+    :plain => @property.name
+    :capitals => @property.name.upper_ascii()
+    :padded => " {@property.name}\u{ad} "
   }
 }
 
@@ -87,8 +96,8 @@ fn Model.run(edit self, step: Step) {
     }
     :add_example(slot) => @attach(slot % @versions.size, :example)
     :add_note(slot, is_private) => @attach(slot % @versions.size, :note(is_private))
-    :add_claim(slot, property, value) =>
-      @attach(slot % @versions.size, :held(Held { property, value }))
+    :add_claim(slot, property, spelling, value) =>
+      @attach(slot % @versions.size, :held(Held { property, spelling, value }))
     :delete_part(slot) => if not @parts.is_empty() {
       gone = @parts.remove(slot % @parts.size)
       path = "/{gone.list()}/{gone.id}"
@@ -182,6 +191,10 @@ fn Model.live_parts(self, entry: EntryId) -> List<Part> {
   @parts.filter(one => @versions[one.version].is_live and @versions[one.version].entry == entry)
 }
 
+fn Model.live_claims(self, entry: EntryId) -> List<Held> {
+  @live_parts(entry).filter_map(one => if one.content is :held(held) { some(held) } else { none })
+}
+
 fn Model.is_accepted(self, entry: EntryId, property: Property, value: Int) -> Bool {
   @rulings.any(
     one => one.is_current
@@ -201,6 +214,16 @@ fn Model.values(self, entry: EntryId, property: Property) -> List<Int> {
   })
 }
 
+// Those of the claims that still stand, each once, oldest first.
+fn Model.spellings(self, entry: EntryId, property: Property) -> List<Text> {
+  var spellings = List<Text>()
+  for held in @live_claims(entry) {
+    if held.property == property and not held.is_overruled { spellings.push_unique(held.written()) }
+  }
+
+  spellings
+}
+
 fn Model.standing(self, entry: EntryId, held: Held) -> Text {
   if held.is_overruled { return "overruled" }
   if @is_accepted(entry, held.property, held.value) { return "accepted" }
@@ -210,10 +233,6 @@ fn Model.standing(self, entry: EntryId, held: Held) -> Text {
 const entry_lists: [Str] = [
   "versions", "contributors", "examples", "notes", "claims", "rulings", "drafts", "collections",
 ]
-
-fn column(page: Reply, field: Str) -> List<Text> {
-  List.filled_by(page.int_at("items.size"), i => page.text_at("items.{i}.{field}"))
-}
 
 fn Model.compare_entry(self, entry: EntryId, reader: Author) {
   (client, path) = (@members[Int(reader)], "/entries/{entry}")
@@ -249,9 +268,9 @@ fn Model.compare_entry(self, entry: EntryId, reader: Author) {
     }
   }
 
-  expect standings(client, entry) == @live_parts(entry).filter_map(one => {
-    if one.content is :held(held) { some(@standing(entry, held)) } else { none }
-  })
+  expect standings(client, entry) == @live_claims(entry).map(held => @standing(entry, held))
+  expect column(client.get("{path}/claims"), "written")
+    == @live_claims(entry).map(held => held.written())
 }
 
 fn Model.compare(self) {
@@ -276,8 +295,12 @@ fn Model.compare(self) {
   for entry in 1..=2 {
     for property in [Property.genus, :order] {
       values = @values(entry, property).map(value => "{value}")
-      conflict = json.object().put("entry_id", entry).put("property", property.name)
-      if values.size > 1 { conflicts.push(conflict.put("values", values).finish()) }
+      conflict = json.object()
+        .put("entry_id", entry)
+        .put("property", property.name)
+        .put("values", values)
+        .put("written", @spellings(entry, property))
+      if values.size > 1 { conflicts.push(conflict.finish()) }
     }
   }
 
@@ -293,8 +316,9 @@ fn busy_catalog() -> Model {
   for entry in 1..=2 {
     for author in Author.all {
       (at, value) = (model.versions.size, 1 + Int(author))
+      spelling: Spelling = if author == :ann { :plain } else { :capitals }
       model.run(:submit(author, entry))
-      for property in Property.all { model.run(:add_claim(at, property, value)) }
+      for property in Property.all { model.run(:add_claim(at, property, spelling, value)) }
     }
   }
 
@@ -329,7 +353,7 @@ test "withdrawing every submission leaves each citation, collection and note" {
     model.run(:decide(1, :order, 1, 2))
     for at in 0..4 {
       model.run(:withdraw(at))
-      model.run(:add_claim(at, :order, 3))
+      model.run(:add_claim(at, :order, :plain, 3))
       model.compare()
     }
   })

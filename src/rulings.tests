@@ -199,6 +199,7 @@ test "the database refuses to overrule or restore a claim without a ruling on it
     }
 
     expect breaks("claim_keeps_its_words", "update claim set value = '1' where id = 2")
+    expect breaks("claim_stays_as_written", "update claim set written = 'Order' where id = 2")
     expect breaks(
       "claim_starts_standing",
       """

@@ -64,10 +64,13 @@ pub fn ids(page: Reply) -> List<Int> {
   List.filled_by(page.int_at("items.size"), i => page.int_at("items.{i}.id"))
 }
 
+pub fn column(page: Reply, field: Str) -> List<Text> {
+  List.filled_by(page.int_at("items.size"), i => page.text_at("items.{i}.{field}"))
+}
+
 // The standing of each of an entry's claims, oldest first.
 pub fn standings(reader: TestClient, entry_id: Int) -> List<Text> {
-  page = reader.get("/entries/{entry_id}/claims")
-  List.filled_by(page.int_at("items.size"), i => page.text_at("items.{i}.standing"))
+  column(reader.get("/entries/{entry_id}/claims"), "standing")
 }
 
 // Goes around the server, to try a rule that no route should be able to break.
