@@ -28,6 +28,7 @@
 5. Nobody but its author is shown a private note, before or after a withdrawal.
 6. Claims that conflict wait for an editor, and only an editor can overrule one.
 7. Nobody changes or withdraws another member's work.
+8. A new claim always shows its property as its author wrote it, whatever is claimed or ruled later.
 
 ## Other rules
 - Forms needn't be primitive. (2, 0, 2) and (1, 0, 1) are different entries.
@@ -45,6 +46,7 @@
   Values are otherwise compared exactly, so "3" and "three" conflict, as do two that only look alike.
 - A submission has one claim on a property. If an earlier release let it spell one in several ways,
   the extra claims keep their spellings, as properties of their own that can be ruled on as listed.
+- A claim from a release that had no `written` has there the spelling under which it was last listed.
 - A claim's `standing` is `undisputed`, `disputed`, `accepted` or `overruled`.
 - A ruling is about one property of one entry. It overrules only the claims that are there at the
   time and whose values it rejects. Any other value is in conflict with it, and so is a rejected one

@@ -14,6 +14,7 @@ It's an HTTP service in Stet, with its data in Postgres 14 or later.
 
 That serves http://127.0.0.1:8080 on a development database. For production, `stet release` builds
 a program that reads ADMIN_TOKEN, DATABASE_URL, HOST, PORT and HOSTS (the names it answers to).
+It upgrades the database as it starts. Stop older copies first, since they can't add claims after that.
 
 In another shell with the same ADMIN_TOKEN, add a member and submit one class in two ways:
 
@@ -50,7 +51,7 @@ All but `GET /healthz` need a bearer token. Bodies are JSON, and a field with `?
 | `GET /entries` | | Takes `?discriminant=` |
 | `GET /entries/:id` | | Shows the entry, with the first page of each list below |
 | `GET /entries/:id/LIST` | | `versions`, `contributors`, `examples`, `notes`, `claims`, `rulings`, `drafts` or `collections` |
-| `GET /conflicts` | | Editors only. Lists the properties in dispute |
+| `GET /conflicts` | | Editors only. Lists the properties in dispute, with their `values` |
 | `POST /entries/:id/rulings` | `property`, `accepted`, `rejected` (a list), `reason` | Editors only |
 | `POST /drafts`, `/collections` | `title` | |
 | `GET /drafts`, `/drafts/:id`, `/drafts/:id/citations` | | |
@@ -62,6 +63,9 @@ All but `GET /healthz` need a bearer token. Bodies are JSON, and a field with `?
 - Coefficients and coordinates go up to ±1,000,000,000. Names, titles and a claim's parts have up to
   200 characters, and notes, comments and reasons 10,000. More gets 400, and a body over 128 KiB 413.
   A ruling's `property` may have 800, since one is listed with its case folded, as "ß" is to "ss".
+- A claim's `property` is the spelling that's compared, and its `written` is exactly what its author
+  sent. A conflict's `written` has each spelling among its claims once, by oldest claim first. That
+  leaves out rulings, and claims that are withdrawn, deleted or overruled.
 - A ruling rejects up to 100 values. To reject more, make another.
 - Values and discriminants are sent as strings of digits, so that no JSON reader rounds them.
 - A list has up to 100 `items`. If it has a `next`, pass that as `?after=`. It also takes `?limit=`.
@@ -102,8 +106,8 @@ order or refusal gives a private note away, are only tested. Nothing checks how 
 - A note is on its author's own submission, and never changes, so a private one never becomes shared.
 - A ruling is in the name of an editor or the admin, and nobody's role changes. It stays on record,
   and is current until a later one on the same entry and property replaces it.
-- A claim's words never change, unless a migration lifts that rule. It's only overruled or restored
-  by a ruling on its own entry, property and value.
+- A claim's `written` never changes, and nor do its property and value, unless a migration lifts that
+  rule. It's only overruled or restored by a ruling on its own entry, property and value.
 
 **Only tested:** the rest of the routes and their SQL. That covers finding a form's entry, refusing
 oversized input, who may change what, what each list shows, and conflicts and standings.

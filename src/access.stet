@@ -194,7 +194,7 @@ pub type Claims {}
 
 Claims is tables.Shared {
   name = "claim"
-  fixed = ["submission_id", "property", "value"]
+  fixed = ["submission_id", "property", "written", "value"]
 }
 
 pub Claims is row_ids.Table {

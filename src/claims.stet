@@ -31,17 +31,18 @@ pub fn normal_property(typed: Str) -> Text {
 expect normal_value(" C2  x\tC2 ") == "C2 x C2"
 expect normal_property("Class  Number ") == "class number"
 
-data Position is Row { entry_id: Int, property: Text, value: Text }
+// A ruling's has no `claim_id` or `written`.
+data Position is Row { entry_id: Int, property: Text, value: Text, claim_id: Int?, written: Text? }
 
 // All that's now held to be true, by a member or by a ruling. Conflicts are worked out from this
 // whenever they're read, so no route can forget to open or close one.
 fn positions() -> sql.Rows<Position> {
   """
-    select submission.entry_id, claim.property, claim.value
+    select submission.entry_id, claim.property, claim.value, claim.id as claim_id, claim.written
     from {access.claims()} join {access.live_submissions()} on submission.id = claim.submission_id
     where not claim.is_overruled
     union all
-    select entry_id, property, accepted from {access.rulings()} where is_current
+    select entry_id, property, accepted, null, null from {access.rulings()} where is_current
     """
 }
 
@@ -67,7 +68,8 @@ pub data Claim is Json, Row {
   entry_id: Int,
   submission_id: Int,
   member_id: Int,
-  property: Text,
+  property: Text,  // As it's compared.
+  written: Text,   // As its author sent it.
   value: Text,
   standing: Standing,
 }
@@ -103,8 +105,8 @@ data NewClaim is Json { property: TypedProperty, value: Line }
 fn add_claim(member: Member, edit tx: Tx, id: Int, new: NewClaim) -> Created<Claim> {
   _ = submissions.find_to_extend(edit tx, member, id)
   claim_id = tx.execute_one<Int>("""
-    insert into {access.own_claims(member)} (submission_id, property, value)
-    values ({id}, {normal_property(new.property)}, {normal_value(new.value)})
+    insert into {access.own_claims(member)} (submission_id, property, written, value)
+    values ({id}, {normal_property(new.property)}, {new.property}, {normal_value(new.value)})
     on conflict (submission_id, property) do nothing returning id
     """)
     else fail error.conflict("That submission has a claim on that property.", code: "claimed")
@@ -116,11 +118,20 @@ fn delete_claim(member: Member, edit tx: Tx, id: Int) {
   tx.must_change("delete from {access.own_claims(member)} where id = {id}")
 }
 
-data Conflict is Json, Row { entry_id: Int, property: Text, values: List<Text> }
+data Conflict is Json, Row {
+  entry_id: Int,
+  property: Text,
+  values: List<Text>,
+  written: List<Text>,
+}
 
 fn list_conflicts(_: Editor, paging: Paging) -> Page<Conflict> {
   rows: sql.Rows<Conflict> = """
-    select entry_id, property, array_agg(distinct value order by value) as values
+    select entry_id, property, array_agg(distinct value order by value) as values,
+      array(
+        select spelling
+        from unnest(array_agg(held.written), array_agg(held.claim_id)) quoted (spelling, id)
+        where id is not null group by spelling order by min(id)) as written
     from {positions()} held group by entry_id, property having count(distinct value) > 1
     """
 

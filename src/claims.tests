@@ -18,7 +18,8 @@ test "claims conflict when they give one property of one entry different values"
 
     expect make_claim(bo, 2, "Class  Number", "2").text_at("standing") == "disputed"
     expect ed.get("/conflicts").json_at("items")
-      == `[{"entry_id":1,"property":"class number","values":["2","3"]}]`
+      == `[{"entry_id":1,"property":"class number","values":["2","3"],`
+        + `"written":["class number","Class  Number"]}]`
     expect standings(ann, 1) == ["undisputed", "undisputed", "disputed", "disputed"]
     expect ann.get("/entries/1").int_at("claims.items.size") == 4
     expect ann.get("/conflicts").status() == 403
@@ -42,7 +43,8 @@ test "a soft hyphen that's pasted from a paper doesn't hide a conflict" {
     _ = (submit(ann, 1, 0, 1), submit(bo, 2, 2, 1))
     _ = (make_claim(ann, 1, "class number", "1"), make_claim(bo, 2, "class num\u{ad}ber", "2"))
     expect join("ed", "editor").get("/conflicts").json_at("items")
-      == `[{"entry_id":1,"property":"class number","values":["1","2"]}]`
+      == `[{"entry_id":1,"property":"class number","values":["1","2"],`
+        + "\"written\":[\"class number\",\"class num\u{ad}ber\"]\}]"
   })
 }
 

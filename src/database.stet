@@ -315,5 +315,16 @@ pub Migrations is db.Schema {
           and ruling.property = claim.property and ruling.accepted = claim.value)
         """,
     ),
+
+    // What a saved claim's author typed wasn't kept, so it's quoted as it was listed.
+    db.step(
+      "add_claim_written",
+      """
+        alter table claim add column written text not null default '';
+        alter table claim alter column written drop default;
+        update claim set written = property
+        """,
+    ),
+    db_rules.on_update("claim_stays_as_written", "claim", "new.written = old.written"),
   ]
 }

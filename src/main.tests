@@ -48,7 +48,10 @@ fn set_up_group(name: Str) -> Customer {
       (others, "select * from submission where member_id = {own.member}"),
       (others, "select * from example where submission_id = {own.submission}"),
       (others, "select * from note where submission_id = {own.submission}"),
-      (others, "select id, property, value from claim where submission_id = {own.submission}"),
+      (
+        others,
+        "select id, property, written, value from claim where submission_id = {own.submission}",
+      ),
       (others, "select * from draft where member_id = {own.member}"),
       (others, "select * from citation where draft_id = {own.draft}"),
       (others, "select * from collection where member_id = {own.member}"),

@@ -126,7 +126,7 @@ fn Model.attach(edit self, version: Int, content: Content) {
       body = json.object().put("visibility", if is_private { "private" } else { "group" })
       client.post("/submissions/{id}/notes", body.put("text", "A thought").finish())
     }
-    :held(new) => make_claim(client, id, new.property.name, "{new.value}")
+    :held(new) => make_claim(client, id, new.written(), "{new.value}")
   })
 
   is_repeat = content is :held(new) and @parts.any(one => {

@@ -82,8 +82,8 @@ test "a ruling leaves other properties and other entries in dispute" {
     expect standings(ed, 1) == ["accepted", "overruled", "disputed", "disputed"]
     expect standings(ed, 2) == ["disputed", "disputed"]
     expect ed.get("/conflicts").json_at("items")
-      == `[{"entry_id":1,"property":"genus","values":["1","2"]},`
-        + `{"entry_id":2,"property":"order","values":["1","2"]}]`
+      == `[{"entry_id":1,"property":"genus","values":["1","2"],"written":["genus"]},`
+        + `{"entry_id":2,"property":"order","values":["1","2"],"written":["order"]}]`
   })
 }
 
@@ -203,7 +203,8 @@ test "the database refuses to overrule or restore a claim without a ruling on it
     expect breaks(
       "claim_starts_standing",
       """
-        insert into claim (submission_id, property, value, is_overruled) values (1, 'rank', '1', true)
+        insert into claim (submission_id, property, written, value, is_overruled)
+        values (1, 'rank', 'rank', '1', true)
         """,
     )
   })
