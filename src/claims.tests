@@ -176,3 +176,20 @@ test "any property is quoted exactly as it was sent" (typed: TypedProperty) {
 test "a property is quoted exactly, even if folding or a SQL array would change it" {
   expect_quoted(each("Δ", " Pe\u{301}\u{ad}riode\u{a0}\t", "NULL", `{"a", \b}`))
 }
+
+test "a space before a bracket doesn't hide a conflict" {
+  with_server(() => {
+    (ann, bob, ed) = share_entry()
+    _ = (make_claim(ann, 1, "r(7)", "4"), make_claim(bob, 2, "r (7)", "2"))
+    expect standings(ann, 1) == ["disputed", "disputed"]
+    expect column(ann.get("/entries/1/claims"), "property") == ["r(7)", "r(7)"]
+    expect ed.get("/conflicts").json_at("items")
+      == `[{"entry_id":1,"property":"r(7)","values":["2","4"],"written":["r(7)","r (7)"]}]`
+
+    ruled = rule(ed, 1, "R( 7 )", "4", ["2"])
+    expect ruled.status() == 201 and ruled.text_at("property") == "r(7)"
+    expect standings(ann, 1) == ["accepted", "overruled"]
+    expect ann.get("/entries/1/claims").text_at("items.1.written") == "r (7)"
+    expect ed.get("/conflicts").json_at("items") == "[]"
+  })
+}
