@@ -193,3 +193,51 @@ test "a space before a bracket doesn't hide a conflict" {
     expect ed.get("/conflicts").json_at("items") == "[]"
   })
 }
+
+test "a submission can't claim a property again by spacing it differently" {
+  with_server(() => {
+    (ann, _, _) = share_entry()
+    made = make_claim(ann, 1, "L(1, χ)", "0.6")
+    expect made.text_at("property") == "l(1,χ)" and made.text_at("written") == "L(1, χ)"
+    expect make_claim(ann, 1, "L\u{a0}\u{ad}(1,χ)", "0.6").status() == 409
+  })
+}
+
+test "a space between letters or digits still makes another property" {
+  with_server(() => {
+    (ann, bob, _) = share_entry()
+    _ = (make_claim(ann, 1, "r(1 3)", "0"), make_claim(ann, 1, "class number", "1"))
+    _ = (make_claim(bob, 2, "r(13)", "4"), make_claim(bob, 2, "classnumber", "2"))
+    expect column(ann.get("/entries/1/claims"), "property")
+      == ["r(1 3)", "class number", "r(13)", "classnumber"]
+    expect standings(ann, 1).all(standing => standing == "undisputed")
+  })
+}
+
+const ascii_marks: Str = "!\"#$%&'()*+,-./:;<=>?@[\\]^_`\{|\}~"
+
+test "no space beside any of ASCII's 32 marks changes a property" (before: Line, after: Line) {
+  for mark in ascii_marks.chars {
+    // The x keeps `after` from combining with the mark into another character.
+    tight = normal_property("{before}{mark}x{after}")
+    for space in [" ", "\t\u{a0}", "\u{ad} \u{200b}\u{3000}\u{ad}"] {
+      for spaced in ["{space}{mark}", "{mark}{space}", "{space}{mark}{space}"] {
+        expect normal_property("{before}{spaced}x{after}") == tight
+      }
+    }
+  }
+}
+
+test "a property is listed with its spaces beside any other character" {
+  expect ascii_marks.size == 32
+  for byte in u8('!')..='~' {
+    c = Char(byte.lower_ascii())
+    expect normal_property("a {c} b") == if ascii_marks.has(byte) { "a{c}b" } else { "a {c} b" }
+  }
+
+  for c in "χ−×≠（’".chars { expect normal_property("a {c} b") == "a {c} b" }
+}
+
+// Unicode takes a Greek question mark for ";", and "=" with a combining slash for "≠".
+expect normal_property("a \u{37e} b") == "a;b"
+expect normal_property("a= \u{338}b") == "a≠b"

@@ -1,9 +1,11 @@
 import json
 import keys
 import sql
+import unicode
 import server/db { Schema }
 import server/scenarios
 import server/test_db
+import ./claims { normal_property }
 import ./main
 import ./scenes { admin, column, invisibles, rule, server_keys, standings }
 
@@ -108,19 +110,140 @@ test "a claim that an upgrade gives the accepted value is accepted" {
   })
 }
 
+// ## Spaces beside punctuation
+
+// Starts the server on rows from the last release in which those counted. Its last step was
+// "restore_accepted_claims".
+fn after_spacing_upgrade(inserts: [Sql], scene: fn()) {
+  test_db.run(main.main, Migrations.steps[..37], inserts: inserts, scene)
+}
+
+const with_hidden_conflict: Sql =
+  "insert into claim (submission_id, property, value) values (1, 'r(7)', '4'), (2, 'r (7)', '2')"
+
+test "saved claims that a space kept apart are in conflict" {
+  after_spacing_upgrade([two_submissions, with_hidden_conflict], () => {
+    listed = admin().get("/entries/1/claims")
+    expect column(listed, "standing") == ["disputed", "disputed"]
+    expect column(listed, "property") == ["r(7)", "r(7)"]
+    expect column(listed, "written") == ["r(7)", "r (7)"]
+  })
+}
+
+const with_both_accepted: Sql = """
+  insert into ruling (entry_id, editor_id, property, accepted, rejected, reason)
+  values (1, 1, 'r (7)', '2', array[]::text[], 'First'),
+    (1, 1, 'r(7)', '4', array[]::text[], 'Second')
+  """
+
+test "of saved rulings that a space kept apart, the later stands" {
+  after_spacing_upgrade([two_submissions, with_hidden_conflict, with_both_accepted], () => {
+    expect column(admin().get("/entries/1/rulings"), "is_current") == ["false", "true"]
+    expect standings(admin(), 1) == ["accepted", "disputed"]
+
+    _ = rule(admin(), 1, "r (7)", "4", ["2"])
+    expect standings(admin(), 1) == ["accepted", "overruled"]
+  })
+}
+
+const with_unrelated_rulings: Sql = """
+  insert into entry (reduced_a, reduced_b, reduced_c) values (1, 0, 2);
+  insert into ruling (entry_id, editor_id, property, accepted, rejected, reason)
+  values (1, 1, 'r (7)', '4', array['2'], 'First'),
+    (2, 1, 'r( 7)', '2', array[]::text[], 'Another entry'),
+    (1, 1, 'r (5)', '2', array[]::text[], 'Another property');
+  update claim set is_overruled = true where value = '2'
+  """
+
+test "a respaced ruling doesn't replace or undo one on another entry or property" {
+  after_spacing_upgrade([two_submissions, with_hidden_conflict, with_unrelated_rulings], () => {
+    expect test_db.rows("select property from ruling where is_current order by id")
+      == [["r(7)"], ["r(7)"], ["r(5)"]]
+    expect standings(admin(), 1) == ["accepted", "overruled"]
+  })
+}
+
+const with_extra_claims: Sql = """
+  insert into claim (submission_id, property, value)
+  values (1, 'r (7)', '0'), (1, 'r(7)', '4'), (2, 'r( 7)', '4'), (2, 'r (7)', '2'),
+    (1, 'r\u{2009}(5)', '0'), (1, 'r\u{a0}(5)', '0')
+  """
+
+test "a submission's oldest claim gets the normal spelling if it's free, and the rest keep theirs" {
+  after_spacing_upgrade([two_submissions, with_extra_claims], () => {
+    expect column(admin().get("/entries/1/claims"), "property")
+      == ["r (7)", "r(7)", "r(7)", "r (7)", "r(5)", "r\u{a0}(5)"]
+    expect column(admin().get("/conflicts"), "property") == ["r (7)"]
+    expect rule(admin(), 1, "r (7)", "0", ["2"]).text_at("property") == "r (7)"
+    expect admin().get("/conflicts").json_at("items") == "[]"
+  })
+}
+
+// An earlier upgrade left the first claim as an extra one, and it was then ruled on as listed.
+const with_extra_accepted: Sql = """
+  insert into claim (submission_id, property, value)
+  values (1, 'r \u{ad}( 7)', '0'), (1, 'r ( 7)', '4'), (2, 'r(7)', '2');
+  insert into ruling (entry_id, editor_id, property, accepted, rejected, reason)
+  values (1, 1, 'r ( 7)', '4', array[]::text[], 'First'),
+    (1, 1, 'r \u{ad}( 7)', '0', array[]::text[], 'Second')
+  """
+
+test "a claim that was already an extra one stays so, and keeps its own ruling" {
+  after_spacing_upgrade([two_submissions, with_extra_accepted], () => {
+    expect column(admin().get("/entries/1/claims"), "property") == ["r \u{ad}( 7)", "r(7)", "r(7)"]
+    expect standings(admin(), 1) == ["accepted", "accepted", "disputed"]
+  })
+}
+
+// The migration has the rule in SQL, and the server has it in Stet.
+fn expect_respelled_as_new(typed: [Text]) {
+  saved =
+    List.filled_by(typed.size, i => unicode.name_key(unicode.words("{i} {typed[i]}").join(" ")))
+  rows: Sql = """
+    insert into claim (submission_id, property, value) select 1, unnest({saved}::text[]), '(1, 0)'
+    """
+
+  after_spacing_upgrade([two_submissions, rows], () => {
+    listed = admin().get("/entries/1/claims")
+    expect column(listed, "property") == saved.map(property => normal_property(property))
+    expect column(listed, "written") == saved
+    expect column(listed, "value").all(value => value == "(1, 0)")
+  })
+}
+
+test "a saved property loses its spaces beside the same ASCII characters as a new one" {
+  expect_respelled_as_new(List.filled_by(94, i => "a {Char(u8(33 + i))} b"))
+}
+
+const pieces: [Str] = [" ", "a", "7", "(", " = ", "\\", "χ", "−", "\u{338}", "\u{301}", "\u{37e}"]
+
+type Piece = Int where 0 <= it < pieces.size
+
+test "any saved property gets the spelling that a new one would" (drawn: [[Piece; 8]; 10]) {
+  set_time_limit(5m)
+  expect_respelled_as_new(drawn.map(one => one.map(piece => pieces[piece]).join("")))
+}
+
 // ## Any catalog that the first release saved
 
-// These all read the same, and the first release kept them apart.
-const spellings: [Str] = [
-  "class group",
-  "class\u{a0}group",
-  "class gr\u{ad}oup",
-  "class\u{2009}group",
-]
+const spelling_count = 4
+
+// A property as it's listed today, and spellings of it that the first release kept apart.
+data Property { listed: Str, spellings: [Str; spelling_count] }
+
+const class_group = Property {
+  listed: "class group",
+  spellings: ["class group", "class\u{a0}group", "class gr\u{ad}oup", "class\u{2009}group"],
+}
+
+const r_of_7 = Property {
+  listed: "r(7)",
+  spellings: ["r (7)", "r( 7 )", "r\u{a0}(7)", "r \u{ad}(7)"],
+}
 
 const values: [Str] = ["C4", "C2 x C2", "C2\u{a0}x C2"]
 
-type Spelling = Int where 0 <= it < spellings.size
+type Spelling = Int where 0 <= it < spelling_count
 type Value = Int where 0 <= it < values.size
 type SubmissionId = Int where 1 <= it <= 2
 
@@ -132,9 +255,9 @@ type OldSteps = List<OldStep> where it.size <= 8
 
 // The rows that the first release saved for these steps. Two submissions then disagree under each
 // spelling that they haven't yet used.
-fn old_catalog(steps: OldSteps) -> List<Sql> {
+fn old_catalog(spellings: [Str], steps: OldSteps) -> List<Sql> {
   var all_steps: List<OldStep> = steps
-  for spelling in 0..spellings.size {
+  for spelling in 0..spelling_count {
     for id in 1..=2 { all_steps.push(:claimed(id, spelling, id - 1)) }
   }
 
@@ -165,7 +288,8 @@ fn old_catalog(steps: OldSteps) -> List<Sql> {
 
 test "an editor can settle each conflict that an upgrade leaves, as it's listed" (steps: OldSteps) {
   set_time_limit(5m)
-  after_upgrade(old_catalog(steps), () => {
+  spelled = each(class_group, r_of_7)
+  after_upgrade(old_catalog(spelled.spellings, steps), () => {
     conflicts = admin().get("/conflicts")
     for i in 0..conflicts.int_at("items.size") {
       var rejected = json.decode<List<Text>>(conflicts.json_at("items.{i}.values"))
@@ -181,15 +305,16 @@ test "an upgrade keeps every claim and ruling, and brings their spellings togeth
   steps: OldSteps,
 ) {
   set_time_limit(5m)
-  after_upgrade(old_catalog(steps), () => {
-    expect test_db.rows("select id from claim").size == 2 * spellings.size
-    expect test_db.rows("select id from claim where property = 'class group'").size == 2
+  spelled = each(class_group, r_of_7)
+  after_upgrade(old_catalog(spelled.spellings, steps), () => {
+    expect test_db.rows("select id from claim").size == 2 * spelling_count
+    expect test_db.rows("select id from claim where property = {spelled.listed}").size == 2
 
     rulings = admin().get("/entries/1/rulings")
     count = steps.count(step => step is :ruled(_, _))
     expect rulings.int_at("items.size") == count
     for i in 0..count {
-      expect rulings.text_at("items.{i}.property") == "class group"
+      expect rulings.text_at("items.{i}.property") == spelled.listed
       expect rulings.json_at("items.{i}.is_current") == "{i == count - 1}"
     }
   })
@@ -199,7 +324,8 @@ test "after an upgrade, a claim is accepted just if a current ruling has its wor
   steps: OldSteps,
 ) {
   set_time_limit(5m)
-  after_upgrade(old_catalog(steps), () => {
+  spelled = each(class_group, r_of_7)
+  after_upgrade(old_catalog(spelled.spellings, steps), () => {
     accepted = test_db.rows("select property, accepted from ruling where is_current")
     claims = admin().get("/entries/1/claims")
     for i, standing in standings(admin(), 1) {

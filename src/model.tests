@@ -11,10 +11,14 @@ with scenarios, Keys, keys.KeyChecks = server_keys()
 
 type Author = ann | bo
 type EntryId = Int where 1 <= it <= 2
-type Property = order | genus
-type Spelling = plain | capitals | padded
+type Spelling = plain | capitals | padded | spaced
 type Value = Int where 1 <= it <= 3
 type Slot = Int where 0 <= it <= 11  // A position in one of the model's lists, which wraps around.
+
+table Property | listed: Str {
+  order        | "order(f)"
+  genus        | "genus(f)"
+}
 
 table ShelfKind | path: Str     | items: Str {
   draft         | "drafts"      | "citations"
@@ -66,9 +70,10 @@ fn Part.list(self) -> Str {
 
 fn Held.written(self) -> Text {
   match @spelling {
-    :plain => @property.name
-    :capitals => @property.name.upper_ascii()
-    :padded => " {@property.name}\u{ad} "
+    :plain => @property.listed
+    :capitals => @property.listed.upper_ascii()
+    :padded => " {@property.listed}\u{ad} "
+    :spaced => "{@property.name} ( f )"
   }
 }
 
@@ -140,8 +145,8 @@ fn Model.attach(edit self, version: Int, content: Content) {
 }
 
 fn Model.decide(edit self, entry: EntryId, property: Property, accepted: Value, rejected: Value) {
-  expect rule(@members[0], entry, property.name, "{accepted}", ["{rejected}"]).status() == 403
-  status = rule(@editor, entry, property.name, "{accepted}", ["{rejected}"]).status()
+  expect rule(@members[0], entry, property.listed, "{accepted}", ["{rejected}"]).status() == 403
+  status = rule(@editor, entry, property.listed, "{accepted}", ["{rejected}"]).status()
   is_claimed = not @values(entry, property).is_empty()
   expect status == if accepted == rejected { 400 } else if is_claimed { 201 } else { 404 }
   if status != 201 { return }
@@ -297,7 +302,7 @@ fn Model.compare(self) {
       values = @values(entry, property).map(value => "{value}")
       conflict = json.object()
         .put("entry_id", entry)
-        .put("property", property.name)
+        .put("property", property.listed)
         .put("values", values)
         .put("written", @spellings(entry, property))
       if values.size > 1 { conflicts.push(conflict.finish()) }
@@ -316,7 +321,14 @@ fn busy_catalog() -> Model {
   for entry in 1..=2 {
     for author in Author.all {
       (at, value) = (model.versions.size, 1 + Int(author))
-      spelling: Spelling = if author == :ann { :plain } else { :capitals }
+      spelling: Spelling = if author == :ann {
+        :plain
+      } else if entry == 1 {
+        :capitals
+      } else {
+        :spaced
+      }
+
       model.run(:submit(author, entry))
       for property in Property.all { model.run(:add_claim(at, property, spelling, value)) }
     }
