@@ -26,9 +26,11 @@
 3. A form that isn't positive definite, or an oversized input, is refused and never rounded.
 4. Withdrawing a submission never breaks anyone's citation or collection.
 5. Nobody but its author is shown a private note, before or after a withdrawal.
-6. Claims that conflict wait for an editor, and only an editor can overrule one.
+6. Claims that conflict wait for an editor, and only an editor can overrule one. Spaces next to
+   punctuation never hide a conflict, except for the saved extra claims below.
 7. Nobody changes or withdraws another member's work.
 8. A new claim always shows its property as its author wrote it, whatever is claimed or ruled later.
+9. An upgrade loses no claim or ruling, and every conflict that it leaves can be settled.
 
 ## Other rules
 - Forms needn't be primitive. (2, 0, 2) and (1, 0, 1) are different entries.
@@ -44,8 +46,14 @@
 - In a property or a value, each run of spaces counts as one, and any Unicode space is a space. A
   property's case and invisible characters are ignored too, and one with nothing visible is refused.
   Values are otherwise compared exactly, so "3" and "three" conflict, as do two that only look alike.
+- In a claim's or a ruling's property, a space next to any of ASCII's 32 punctuation marks and symbols
+  is ignored, and isn't listed. Other spaces count, so "r(1 3)" isn't "r(13)". That includes those
+  next to "−" or "≠", even if that's typed as "=" and a combining slash.
 - A submission has one claim on a property. If an earlier release let it spell one in several ways,
   the extra claims keep their spellings, as properties of their own that can be ruled on as listed.
+  The normal spelling goes to the claim that has it, or else the oldest, with earlier extras last.
+- Where an upgrade brings spellings together, the latest ruling stands, and an overruled claim that
+  it accepts is restored. A ruling on a claim that was already an extra one stays with that claim.
 - A claim from a release that had no `written` has there the spelling under which it was last listed.
 - A claim's `standing` is `undisputed`, `disputed`, `accepted` or `overruled`.
 - A ruling is about one property of one entry. It overrules only the claims that are there at the

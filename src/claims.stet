@@ -22,14 +22,33 @@ pub fn add_routes(edit router: http.Router<Text>) {
 // A value's case counts, since it may be a formula in which x and X differ.
 pub fn normal_value(typed: Str) -> Text { unicode.words(typed).join(" ") }
 
+// ASCII's 32 punctuation marks and symbols.
+const punctuation = ascii_set_where(c => c is '!'..='/' | ':'..='@' | '['..='`' | '{'..='~')
+
+fn without_spaces_by_punctuation(text: Str) -> Text {
+  var joined = ""
+  for word in unicode.words(text) {
+    if joined.bytes.last() is some(last)
+        and not punctuation.has(last)
+        and not punctuation.has(word[0]) {
+      joined.push(' ')
+    }
+
+    joined.add(word)
+  }
+
+  unicode.nfc(joined)  // A space may have kept "=" from a combining slash, with which it's "≠".
+}
+
 // Pasted text can have invisible characters, such as soft hyphens, which mustn't hide a conflict.
 pub fn normal_property(typed: Str) -> Text {
   visible = unicode.split_where(typed, c => unicode.is_default_ignorable(c)).join("")
-  unicode.name_key(normal_value(visible))
+  without_spaces_by_punctuation(unicode.name_key(visible))
 }
 
 expect normal_value(" C2  x\tC2 ") == "C2 x C2"
 expect normal_property("Class  Number ") == "class number"
+expect normal_property("R ( 7 )") == "r(7)"
 
 // A ruling's has no `claim_id` or `written`.
 data Position is Row { entry_id: Int, property: Text, value: Text, claim_id: Int?, written: Text? }

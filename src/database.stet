@@ -326,5 +326,66 @@ pub Migrations is db.Schema {
         """,
     ),
     db_rules.on_update("claim_stays_as_written", "claim", "new.written = old.written"),
+
+    // Spaces beside ASCII punctuation used to count. Two rules are lifted to take those out, and a
+    // property that has none stays as it is.
+    // - Where a submission's claims would meet, only one gets the normal spelling. That's the one
+    //   that has it, or else the oldest, with any that earlier upgrades left as extras coming last.
+    // - A ruling that was made on one of those earlier extras stays with it.
+    // - Where current rulings meet, the latest stands, and restores the claims that it accepts.
+    db_rules.drop("claim_keeps_its_words"),
+    db_rules.drop("ruling_keeps_its_words"),
+    db.step(
+      "drop_spaces_by_punctuation",
+      """
+        create function old_normal(text) returns text language sql immutable return normalize(
+          btrim(regexp_replace(regexp_replace($1,
+            '[\\u00ad\\u034f\\u061c\\u115f\\u1160\\u17b4\\u17b5\\u180b-\\u180f\\u200b-\\u200f'
+            || '\\u202a-\\u202e\\u2060-\\u206f\\u3164\\ufe00-\\ufe0f\\ufeff\\uffa0\\ufff0-\\ufff8'
+            || '\\U0001bca0-\\U0001bca3\\U0001d173-\\U0001d17a\\U000e0000-\\U000e0fff]', '', 'g'),
+            '[ \\v\\u0085\\u00a0\\u1680\\u2000-\\u200a\\u2028\\u2029\\u202f\\u205f\\u3000]+', ' ', 'g')));
+        create function tightened(text) returns text language sql immutable return coalesce(
+          normalize(nullif(
+            regexp_replace(old_normal($1), ' ?([!-/:-@[-`\{-~]) ?', '\\1', 'g'), old_normal($1))),
+          $1);
+        update claim set property = tightened(property)
+          where property <> tightened(property) and id in (
+            select distinct on (submission_id, tightened(property)) id from claim
+            order by submission_id, tightened(property),
+              property <> tightened(property), property <> old_normal(property), id);
+
+        create temporary table respelled on commit drop as
+          select id, entry_id,
+            case when property <> old_normal(property) and (entry_id, property) in (
+              select submission.entry_id, claim.property
+              from claim join submission on submission.id = claim.submission_id)
+            then property else tightened(property) end as property
+          from ruling;
+        update ruling set property = respelled.property, is_current = false from respelled
+          where respelled.id = ruling.id and is_current
+          and ruling.id not in (select max(id) from respelled group by entry_id, property);
+        update ruling set property = respelled.property from respelled
+          where respelled.id = ruling.id and respelled.property <> ruling.property;
+
+        update claim set is_overruled = false where is_overruled and exists (
+          select 1 from submission join ruling on ruling.entry_id = submission.entry_id
+          where submission.id = claim.submission_id and ruling.is_current
+          and ruling.property = claim.property and ruling.accepted = claim.value);
+        drop function tightened, old_normal
+        """,
+    ),
+    db_rules.on_update(
+      "claim_words_are_final",
+      "claim",
+      "(new.submission_id, new.property, new.value) = (old.submission_id, old.property, old.value)",
+    ),
+    db_rules.on_update(
+      "ruling_words_are_final",
+      "ruling",
+      """
+        (new.entry_id, new.editor_id, new.property, new.accepted, new.rejected, new.reason)
+          = (old.entry_id, old.editor_id, old.property, old.accepted, old.rejected, old.reason)
+        """,
+    ),
   ]
 }

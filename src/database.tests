@@ -146,6 +146,20 @@ test "of saved rulings that a space kept apart, the later stands" {
   })
 }
 
+test "an overruled claim is restored if the ruling that now stands accepts it" {
+  overruled: Sql = """
+    insert into claim (submission_id, property, value) values (1, 'r (7)', '4'), (2, 'r (7)', '0');
+    insert into ruling (entry_id, editor_id, property, accepted, rejected, reason)
+    values (1, 1, 'r (7)', '2', array['0', '4'], 'First'),
+      (1, 1, 'r(7)', '4', array[]::text[], 'Second');
+    update claim set is_overruled = true
+    """
+
+  after_spacing_upgrade([two_submissions, overruled], () => {
+    expect standings(admin(), 1) == ["accepted", "overruled"]
+  })
+}
+
 const with_unrelated_rulings: Sql = """
   insert into entry (reduced_a, reduced_b, reduced_c) values (1, 0, 2);
   insert into ruling (entry_id, editor_id, property, accepted, rejected, reason)
