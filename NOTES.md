@@ -1,31 +1,17 @@
 # Notes
 
 ## Open questions about the spec
-- **What is a claim?** Taken as a property and its value, such as "class number" and "3", said of
-  the whole equivalence class. Two claims conflict if they give one property of one entry different
-  values. The service doesn't judge whether a claim is true.
-- **Should properties come from a list?** They're free text, with case ignored. So "h(D)" and "H(D)"
-  are one property, while "r(5)" and "r (5)" are two, whose claims never conflict. A list kept by
-  the editors would settle both.
-- **What is oversized?** Taken as a coefficient or an example's coordinate beyond ±1,000,000,000.
-- **What does a citation keep after a withdrawal?** The form as it was cited, its substitution and
-  its entry. The submission's examples, claims and shared notes leave the catalog.
-- **Are drafts private?** An entry lists its citing drafts, so a draft is taken to be a title and
-  its citations, which the whole group sees. Its text is kept elsewhere. Collections are the same.
-- **May the admin be trusted with private notes?** No route shows them to an editor or the admin.
-  But the admin replaces lost tokens, and so can sign in as a member, read their private notes and
-  withdraw their work. The member's own token then stops working. The alternative is that a new
-  token doesn't open earlier private notes, so that a member who loses a token loses those too.
-- **Is it a secret that private notes exist?** No reply shows it, but thousands of them make their
-  entry measurably slower for others to read. Only the replies are taken to matter.
+None.
 
 ## Rules that must always hold
 1. Two submissions share an entry exactly when their reduced forms match, which is exactly when
    they're equivalent.
 2. A translated example gives exactly the same integer as before.
-3. A form that isn't positive definite, or an oversized input, is refused and never rounded.
+3. A form that isn't positive definite, or an oversized input, is refused and never rounded. A
+   coefficient or an example's coordinate is oversized beyond ±1,000,000,000.
 4. Withdrawing a submission never breaks anyone's citation or collection.
-5. Nobody but its author is shown a private note, before or after a withdrawal.
+5. Nobody but its author is shown a private note, before or after a withdrawal. Only replies have to
+   hide one, and not how long they take.
 6. Claims that conflict wait for an editor, and only an editor can overrule one. Spaces next to
    punctuation never hide a conflict, except for the saved extra claims below.
 7. Nobody changes or withdraws another member's work.
@@ -41,8 +27,16 @@
 - An entry's contributors are the members with a version of it that isn't withdrawn.
 - A withdrawal is final. The submission can't be newly cited or added to (409), and the group can
   still read its form and who sent it. Its author keeps its notes, in `GET /notes`.
+- After a withdrawal, a citation keeps the form as it was cited, its substitution and its entry. The
+  submission's examples, claims and shared notes leave the catalog.
+- A draft is a title and its citations, which the whole group sees. Its text is kept elsewhere. The
+  whole group sees collections too.
 - An entry keeps its number, rulings, citing drafts and collections when all of its versions are
   withdrawn.
+- A claim is a property and its value, such as "class number" and "3", said of the whole equivalence
+  class. Two claims conflict if they give one property of one entry different values. The service
+  doesn't judge whether a claim is true.
+- Properties are free text, with no list.
 - In a property or a value, each run of spaces counts as one, and any Unicode space is a space. A
   property's case and invisible characters are ignored too, and one with nothing visible is refused.
   Values are otherwise compared exactly, so "3" and "three" conflict, as do two that only look alike.
@@ -64,5 +58,6 @@
   accepts its value.
 - The admin is also an editor. A member's role is fixed, and their name is unique without regard to
   case. To shut a member out, replace their token.
+- The admin is trusted. A member's new token opens their earlier private notes.
 - Members are trusted not to fill the database, so there are no quotas.
 - `GET /healthz` says that the server is up, and doesn't ask the database.

@@ -14,7 +14,7 @@ It's an HTTP service in Stet, with its data in Postgres 14 or later.
 
 That serves http://127.0.0.1:8080 on a development database. For production, `stet release` builds
 a program that reads ADMIN_TOKEN, DATABASE_URL, HOST, PORT and HOSTS (the names it answers to).
-It upgrades the database as it starts. Stop older copies first, since they can't add claims after that.
+It upgrades the database as it starts. Stop older copies first, since their writes may then fail.
 
 In another shell with the same ADMIN_TOKEN, add a member and submit one class in two ways:
 
@@ -72,6 +72,16 @@ All but `GET /healthz` need a bearer token. Bodies are JSON, and a field with `?
 - A write that's repeated with the same `Idempotency-Key` header is done once, except for the two
   that make tokens.
 
+## What members should know
+- **The admin could sign in as you.** The admin replaces lost tokens, and a new token opens all that's
+  yours, including your earlier private notes. Your own token then stops working.
+- **Spell out the names of quantities that differ only in case.** Properties are compared without
+  case, so "h(D)" and "H(D)" are one. Their claims can conflict, and a submission can't have both.
+  Write "class number" and "Hurwitz class number".
+- **Different names for one quantity never conflict,** so use the name that the entry already has.
+  Spaces next to ASCII punctuation are ignored, which makes "r (7)" the same as "r(7)". But nothing
+  tells the catalog that "h(D)" is the "class number".
+
 ## How sure it is
 **Proved,** of the arithmetic in src/forms.stet, for every input within the limits:
 - A form passes the test for being positive definite exactly when it's positive except at the origin.
@@ -110,14 +120,16 @@ order or refusal gives a private note away, are only tested. Nothing checks how 
   rule. It's only overruled or restored by a ruling on its own entry, property and value.
 
 **Only tested:** the rest of the routes and their SQL. That covers finding a form's entry, refusing
-oversized input, who may change what, what each list shows, and conflicts and standings.
+oversized input, who may change what, what each list shows, how properties are compared and quoted,
+and conflicts and standings.
 - src/model.tests compares every list of an entry, a draft or a collection, and the conflicts, with a
   plain model, after generated steps. Others try each change to a member's work first.
 - src/notes.tests checks that a member, an editor and the admin get the same replies, byte for byte,
   whether or not a private note exists, before and after a withdrawal. It doesn't have the admin sign
-  in as the author (see NOTES.md).
+  in as the author.
 - src/main.tests tries each route but the admin's two as a member and as an editor, and searches for
   requests that break a rule of the database. The gate tries 12 seeds, and `slow/search.sh` all 128.
 - src/database.tests upgrades generated catalogs from the first release. No claim or ruling is lost,
-  the accepted claims are those that the rulings accept, and each conflict can be settled.
+  the accepted claims are those that the rulings accept, and each conflict can be settled. It
+  also checks that an upgrade takes the same spaces out of a property as the server does.
 - test/catalog.py runs the built server with eight members at once, and the largest inputs.
