@@ -58,13 +58,17 @@ test "no invisible character changes a property, wherever it is" (typed: Line, p
   }
 }
 
-test "a property with nothing to see is refused" {
+fn expect_refused(typed: Str) {
   with_server(() => {
     ann = join("ann")
     _ = submit(ann, 1, 0, 1)
-    expect make_claim(ann, 1, "\u{200b} {invisibles()}", "1").status() == 400
+    expect make_claim(ann, 1, typed, "1").status() == 400
   })
 }
+
+test "a property with nothing to see is refused" { expect_refused("\u{200b} {invisibles()}") }
+
+test "a property with a NUL is refused, since Postgres can't save one" { expect_refused("\x00") }
 
 test "a conflict ends when one side is deleted or withdrawn" {
   with_server(() => {
@@ -170,7 +174,7 @@ fn expect_quoted(typed: Str) {
 
 test "any property is quoted exactly as it was sent" (typed: TypedProperty) {
   set_time_limit(5m)
-  expect_quoted(typed)
+  if typed.contains("\x00") { expect_refused(typed) } else { expect_quoted(typed) }
 }
 
 test "a property is quoted exactly, even if folding or a SQL array would change it" {
