@@ -131,6 +131,21 @@ def longest_texts():
     assert len(read_all(ADMIN, f"{entry}/notes")) == 101
 
 
+def longest_conflicts():
+    """Fills a page of conflicts, in each of which 20 claims space the longest property differently."""
+    made = [post(ADMIN, "/submissions", {"a": 5, "b": 0, "c": 11}) for _ in range(20)]
+    line, expected = "\U0001d160" * 177, []
+    for i in range(100):
+        written = [f"{i:03}{' ' * k}({' ' * (19 - k)}{line}" for k in range(20)]
+        for k, version in enumerate(made):
+            claim = {"property": written[k], "value": f"{line}{k:023}"}
+            post(ADMIN, f"/submissions/{version['id']}/claims", claim)
+        expected.append(written)
+
+    conflicts = read_all(ADMIN, "/conflicts")
+    assert [one["written"] for one in conflicts if one["entry_id"] == made[0]["entry_id"]] == expected
+
+
 with open("server.log", "w") as log:
     settings = {**os.environ, "ADMIN_TOKEN": ADMIN}
     server = subprocess.Popen([os.environ["PROGRAM"]], env=settings, stdout=log, stderr=log)
@@ -138,6 +153,7 @@ with open("server.log", "w") as log:
         wait_until_up()
         members_at_once()
         longest_texts()
+        longest_conflicts()
     finally:
         server.terminate()
         server.wait()
