@@ -17,11 +17,20 @@ None.
 7. Nobody changes or withdraws another member's work.
 8. A new claim always shows its property as its author wrote it, whatever is claimed or ruled later.
 9. An upgrade loses no claim or ruling, and every conflict that it leaves can be settled.
+10. Every form of a discriminant in range, which is from -3 to -100,000,000, reduces to exactly one
+    form in that discriminant's list, and the list has nothing else.
+11. Composition is exact. It gives a primitive reduced form of the same discriminant, and the same one
+    however the two classes are written or ordered.
+12. A computed value never overrules a claim or a ruling, and an editor can settle every conflict.
 
 ## Other rules
 - Forms needn't be primitive. (2, 0, 2) and (1, 0, 1) are different entries.
 - A reduced form has -a < b ≤ a ≤ c, and b ≥ 0 if a = c. Mirror images such as (2, 1, 3) and
   (2, -1, 3) are different entries.
+- A class is missing if it has no version that isn't withdrawn. `?missing=false` lists every class.
+  Submitting or withdrawing between pages never makes another class be skipped or repeated.
+- If two forms to compose differ in discriminant and one isn't primitive, the 422 is for the former.
+- The routes for discriminants and composition save nothing, and answer within two seconds.
 - Each submission is a version of its own, even if it repeats another's coefficients.
 - Examples, notes and claims go on your own submission. To add to an entry, submit a version of it.
 - An entry's contributors are the members with a version of it that isn't withdrawn.
@@ -34,8 +43,14 @@ None.
 - An entry keeps its number, rulings, citing drafts and collections when all of its versions are
   withdrawn.
 - A claim is a property and its value, such as "class number" and "3", said of the whole equivalence
-  class. Two claims conflict if they give one property of one entry different values. The service
-  doesn't judge whether a claim is true.
+  class. Two claims conflict if they give one property of one entry different values.
+- The service only checks "class number" and "order", on entries that are primitive and in range.
+  Until there's a ruling on that property of that entry, the computed value is one more value held.
+  So "03" differs from a computed "3", and a right claim is disputed while a wrong one stands.
+- Claims from earlier releases are checked too, but not an extra one that's listed in another spelling.
+- A computed value alone is nothing to rule on. A ruling needs a claim or an earlier ruling (404).
+- `GET /conflicts` answers within a second with 5,000 checked claims, on 1,000 discriminants down to
+  -1,000,000.
 - Properties are free text, with no list.
 - In a property or a value, each run of spaces counts as one, and any Unicode space is a space. A
   property's case and invisible characters are ignored too, and one with nothing visible is refused.
