@@ -33,6 +33,8 @@ pub ReducedForm is Row {
   c as "reduced_c"
 }
 
+pub fn ReducedForm.discriminant(self) -> Int { @b * @b - 4 * @a * @c }
+
 // Reduction is proved to need no larger entries than this.
 type MatrixEntry = Int where -2 * max_coefficient <= it <= 2 * max_coefficient
 
