@@ -76,7 +76,7 @@ pub spec fn Substitution.exact(self) -> Matrix { Matrix { p: @p, q: @q, r: @r, s
 
 pub spec fn value(f: ExactForm, x: Int, y: Int) -> Int { f.a * x * x + f.b * x * y + f.c * y * y }
 
-spec fn discriminant(f: ExactForm) -> Int { f.b * f.b - 4 * f.a * f.c }
+pub spec fn discriminant(f: ExactForm) -> Int { f.b * f.b - 4 * f.a * f.c }
 
 spec fn is_definite(f: ExactForm) -> Bool { f.a > 0 and discriminant(f) < 0 }
 
