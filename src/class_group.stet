@@ -188,3 +188,60 @@ fn bezout(a: Int, b: Int) -> Bezout {
   b_sign = if b < 0 { -1 } else { 1 }
   Bezout { gcd, a_part: next_v, b_part: b_sign * next_u, u: sign * u, v: -b_sign * sign * v }
 }
+
+// ## The group
+
+// The class, its square, and so on as far as the principal class, which is the one whose a is 1.
+fn Class.powers(self) -> List<Class> {
+  var power = self, powers: List<Class> = [self]
+  while power.reduced.a != 1 {
+    power = compose(power, self)
+    powers.push(power)
+  }
+
+  powers
+}
+
+pub fn Class.order(self) -> Int { @powers().size }
+
+// The primitive classes among a discriminant's reduced forms.
+pub fn among(listed: [ReducedForm]) -> List<Class> { listed.filter_map(form => Class.of(form)) }
+
+// A class's powers give the order of each of them too, so this takes a few compositions a class.
+pub fn orders(group: [Class]) -> Map<Class, Int> {
+  var found = Map<Class, Int>()
+  for class in group {
+    if found.has(class) { continue }
+    powers = class.powers()
+    for i, power in powers { found[power] = powers.size / powers.size.gcd(i + 1) }
+  }
+
+  found
+}
+
+// The invariant factors of a whole group, each of which divides the next.
+pub fn structure(group: [Class]) -> List<Int> {
+  all_orders = orders(group).values()
+  var factors = List<Int>(), rest = group.size
+  while rest > 1 {
+    factor = next_factor(all_orders, factors, rest)
+    factors.insert(0, factor)
+    rest /= factor
+  }
+
+  factors
+}
+
+// The largest invariant factor apart from those `found`, where the others multiply to `rest`.
+// A cyclic factor of size n has gcd(m, n) classes whose order divides m. So count such classes, to
+// find the least m that each of the other factors divides.
+fn next_factor(all_orders: [Int], found: [Int], rest: Int) -> Int {
+  for m in 2..=rest {
+    if rest % m != 0 { continue }
+    var expected = rest
+    for factor in found { expected *= m.gcd(factor) }
+    if all_orders.count(order => m % order == 0) == expected { return m }
+  }
+
+  panic("a class group is a product of cyclic groups")
+}
