@@ -1,5 +1,3 @@
-import ./forms { Coefficient }
-
 fn listed(d: Discriminant) -> List<(Int, Int, Int)> {
   reduced_forms(d).map(f => (Int(f.a), Int(f.b), Int(f.c)))
 }

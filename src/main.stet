@@ -13,6 +13,7 @@ import ./access { Role }
 import ./claims
 import ./collections
 import ./database
+import ./discriminants
 import ./drafts
 import ./entries
 import ./examples
@@ -95,6 +96,7 @@ fn add_routes(edit router: http.Router<Text>) {
   members.add_routes(edit router)
   submissions.add_routes(edit router)
   entries.add_routes(edit router)
+  discriminants.add_routes(edit router)
   examples.add_routes(edit router)
   notes.add_routes(edit router)
   drafts.add_routes(edit router)
