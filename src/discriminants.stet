@@ -1,5 +1,6 @@
 // All the classes of a discriminant, whether or not anyone has submitted them.
 import error
+import format
 import json { Json }
 import sql { Row }
 import server/db { Page }
@@ -9,13 +10,14 @@ import server/verbs { Verbs }
 import ./access { Member }
 import ./class_group { Class }
 import ./classes { Discriminant }
-import ./forms { ReducedForm }
+import ./forms { Coefficient, Form, ReducedForm }
 import ./inputs { Paging }
 
 // A large discriminant's classes take some 50 ms to list, which is done with no connection held.
 pub fn add_routes(edit router: http.Router<Text>) {
   router.read("GET /discriminants/:d", show)
   router.read("GET /discriminants/:d/classes", list_classes)
+  router.read("GET /compose", compose)
 }
 
 // A path that doesn't fit its parameter's type would get 404, so the handlers take text.
@@ -118,4 +120,36 @@ fn list_classes(
   if filter.missing { rows = rows.where("versions = 0") }
   page = db.page<Holding>(rows, "reduced_a, reduced_b", paging.page())
   Page { items: items_for(page.items), next: page.next }
+}
+
+data Pair is http.Query {
+  first: format.Flat<Form>,
+  a2: Coefficient,
+  b2: Coefficient,
+  c2: Coefficient,
+}
+  where forms.is_positive_definite(a2, b2, c2),
+    "must be positive definite, with a2 > 0 and b2² < 4 a2 c2"
+
+fn compose(_: Member, pair: Pair) -> Item {
+  f = forms.reduce(pair.first.value).reduced
+  g = forms.reduce(Form { a: pair.a2, b: pair.b2, c: pair.c2 }).reduced
+  if min(f.discriminant(), g.discriminant()) < classes.least_discriminant {
+    fail error.bad_request("Each form's discriminant has to be from -3 to -100,000,000.")
+  }
+
+  if f.discriminant() != g.discriminant() {
+    fail error.new(422, "The forms have different discriminants.", code: "different_discriminants")
+  }
+
+  first =
+    Class.of(f) else fail error.new(422, "The first form isn't primitive.", code: "not_primitive")
+  second =
+    Class.of(g) else fail error.new(422, "The second form isn't primitive.", code: "not_primitive")
+
+  reduced = class_group.compose(first, second).reduced
+  rows = holdings(f.discriminant()).where("reduced_a = {reduced.a} and reduced_b = {reduced.b}")
+  held = db.one<Holding>("select * from {rows}")
+    else Holding { reduced, entry_id: none, versions: 0 }
+  items_for([held])[0]
 }

@@ -132,3 +132,80 @@ test "the pages make up the whole list, wherever they end" {
     }
   })
 }
+
+// ## Composition
+
+fn composed(member: TestClient, f: (Int, Int, Int), g: (Int, Int, Int)) -> Reply {
+  member.get("/compose?a={f.0}&b={f.1}&c={f.2}&a2={g.0}&b2={g.1}&c2={g.2}")
+}
+
+test "two forms compose in either order, whether or not they're reduced or submitted" {
+  with_server(() => {
+    ann = join("ann")
+    for (f, g, (a, b, c), order) in [
+      ((6, 5, 2), (2, -1, 3), (2, 1, 3), 3),
+      ((6, 5, 2), (2, 1, 3), (1, 1, 6), 1),
+      ((3, 2, 5), (3, 2, 5), (2, 0, 7), 2),
+      ((2, 88_001, 968_022_003), (2, 88_001, 968_022_003), (2, -1, 3), 3),
+      ((2, 1, 12_500_000), (2, 1, 12_500_000), (4, 1, 6_250_000), 109),
+      ((1, 0, 25_000_000), (25_000_000, 0, 1), (1, 0, 25_000_000), 1),
+    ] {
+      item = composed(ann, f, g)
+      expect item.json_at("reduced") == json.encode(ReducedForm { a, b, c })
+      expect item.int_at("order") == order
+      expect composed(ann, g, f).body == item.body
+    }
+
+    expect ann.get("/entries").json_at("items") == "[]"
+    expect composed(anonymous(), (1, 1, 6), (1, 1, 6)).status() == 401
+  })
+}
+
+test "a composition is the item that its discriminant lists" {
+  with_server(() => {
+    ann = join("ann")
+    _ = (submit(ann, 2, 1, 4), submit(ann, 3, -1, 2), submit(ann, 1, 1, 6), withdraw(ann, 3))
+    page = ann.get("/discriminants/-23/classes")
+    expect column(page, "versions") == ["0", "0", "1"]
+    for i, form in listed_forms(page) {
+      expect composed(ann, form, (1, 1, 6)).body == page.json_at("items.{i}")
+    }
+  })
+}
+
+test "forms that can't be composed get 422, which says why" {
+  with_server(() => {
+    ann = join("ann")
+    for (f, g, why) in [
+      ((1, 1, 6), (1, 0, 3), "different discriminants"),
+      ((1, 1, 6), (2, 2, 2), "different discriminants"),
+      ((1, 0, 3), (2, 2, 2), "second form isn't primitive"),
+      ((2, 6, 6), (1, 0, 3), "first form isn't primitive"),
+    ] {
+      refusal = composed(ann, f, g)
+      expect refusal.status() == 422 and refusal.contains(why)
+    }
+  })
+}
+
+test "a form that a lookup would refuse, or that's out of range, gets 400 beside any other" {
+  with_server(() => {
+    ann = join("ann")
+    for bad in [
+      (1, 1, 25_000_001),
+      (2, 2, 25_000_002),
+      (1, 2, 1),
+      (-1, 1, -6),
+      (1, 63_247, 1_000_045_758),
+      (1_000_000_000, 0, 1_000_000_000),
+    ] {
+      for other in [bad, (1, 1, 6), (2, 2, 2)] {
+        expect composed(ann, bad, other).status() == 400
+        expect composed(ann, other, bad).status() == 400
+      }
+    }
+
+    expect ann.get("/compose?a=1&b=1&c=6&a2=1&b2=1").status() == 400
+    expect ann.get("/compose?a=1&b=1&c=6&a2=1&b2=1&c2=x").status() == 400
+  })
+}

@@ -8,6 +8,7 @@ import server/http
 import server/verbs { Verbs }
 import ./access { Member, Profile }
 import ./claims { Claim }
+import ./class_group { Class }
 import ./collections { Collection }
 import ./drafts { Draft }
 import ./examples { Example }
@@ -59,8 +60,10 @@ fn list_entries(_: Member, filter: Filter, paging: Paging) -> Page<Entry> {
 }
 
 // An entry with the first page of each of its lists. Each list has a route for the other pages.
-data Gathered is Json {
+data Gathered {
   entry: format.Flat<Entry>,
+  order: Int?,
+  inverse: ReducedForm?,
   versions: Page<Submission>,
   contributors: Page<Profile>,
   examples: Page<Example>,
@@ -71,10 +74,15 @@ data Gathered is Json {
   rulings: Page<Ruling>,
 }
 
+Gathered is Json { writes_null = true }
+
 fn show(member: Member, edit tx: Tx, id: Int) -> Gathered {
   entry = find(edit tx, id)
+  class = Class.of(entry.reduced)
   Gathered {
     entry: format.Flat(entry),
+    order: class.map(found => found.order()),
+    inverse: class.map(found => found.inverse().reduced),
     versions: versions_of(edit tx, id, first_page),
     contributors: contributors_of(edit tx, id, first_page),
     examples: examples.of_entry(edit tx, id, first_page),

@@ -47,3 +47,19 @@ test "a lookup finds a form's entry, and saves nothing" {
     expect ann.get("/entries").int_at("items.size") == 1
   })
 }
+
+test "an entry has its order and its inverse, if it's primitive and in range" {
+  with_server(() => {
+    ann = join("ann")
+    for (a, b, c, order, inverse) in [
+      (6, 5, 2, "3", `{"a":2,"b":1,"c":3}`),
+      (1, 0, 25_000_000, "1", `{"a":1,"b":0,"c":25000000}`),
+      (2, 2, 2, "null", "null"),
+      (1, 1, 25_000_001, "null", "null"),
+      (999_999_999, 1, 1_000_000_000, "null", "null"),
+    ] {
+      entry = ann.get("/entries/{submit(ann, a, b, c).int_at("entry_id")}")
+      expect entry.json_at("order") == order and entry.json_at("inverse") == inverse
+    }
+  })
+}

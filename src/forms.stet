@@ -15,7 +15,7 @@ pub data Form { a: Coefficient, b: Coefficient, c: Coefficient }
 pub Form is Json
 pub Form is Row
 
-fn is_positive_definite(a: Coefficient, b: Coefficient, c: Coefficient) -> Bool {
+pub fn is_positive_definite(a: Coefficient, b: Coefficient, c: Coefficient) -> Bool {
   claim result == is_definite(ExactForm { a, b, c })
 
   a > 0 and b * b < 4 * a * c

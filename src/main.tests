@@ -16,6 +16,8 @@ fn contribute(member: TestClient, name: Str) -> Ids {
   submitted = submit(member, 2, 2, 1)
   (id, entry_id) = (submitted.int_at("id"), submitted.int_at("entry_id"))
   _ = member.get("/lookup?a=2&b=2&c=1")
+  _ = (member.get("/discriminants/-4"), member.get("/discriminants/-4/classes"))
+  _ = member.get("/compose?a=2&b=2&c=1&a2=1&b2=0&c2=1")
   _ = member.post("/submissions/{id}/examples", `{"point":{"x":1,"y":2}}`)
   _ = make_claim(member, id, "order", name)
   for visibility in ["private", "group"] {
