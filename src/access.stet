@@ -212,6 +212,18 @@ pub fn own_claims(member: Member) -> sql.Writable<Claims, sql.Everyone> {
 // An editor may overrule anyone's claim, but the line above keeps its words as they were.
 pub fn claims_for_editor(_: Editor) -> sql.Writable<Claims, sql.Everyone> { Claims.rows() }
 
+// ## Computed values
+// The whole group reads these, and they're nobody's.
+
+pub type ComputedValues {}
+ComputedValues is tables.Shared { name = "computed_value" }
+
+pub fn computed_values() -> sql.Rows<ComputedValues> { ComputedValues.rows().read_only() }
+
+pub fn computed_values_to_add() -> sql.Writable<ComputedValues, sql.Everyone> {
+  ComputedValues.rows()
+}
+
 // ## Rulings
 // The whole group reads these, and only editors make them.
 

@@ -1,5 +1,6 @@
 // A claim gives a value to a property of a submission's whole class, as in "class number" is "3".
 // Claims that give one property of an entry different values conflict, and go to the editors.
+// So does one that differs from a computed value, until there's a ruling.
 import error
 import json { Json }
 import sql { Row }
@@ -10,11 +11,13 @@ import server/row
 import server/row_ids { Id }
 import server/verbs { Verbs }
 import ./access { Claims, Editor, Member }
+import ./computed
+import ./forms { ReducedForm }
 import ./inputs { Line, Paging }
 import ./submissions
 
 pub fn add_routes(edit router: http.Router<Text>) {
-  router.change("POST /submissions/:id/claims", add_claim)
+  router.change_after("POST /submissions/:id/claims", check_claim, add_claim)
   router.change("DELETE /claims/:id", delete_claim)
   router.read("GET /conflicts", list_conflicts)
 }
@@ -50,11 +53,11 @@ expect normal_value(" C2  x\tC2 ") == "C2 x C2"
 expect normal_property("Class  Number ") == "class number"
 expect normal_property("R ( 7 )") == "r(7)"
 
-// A ruling's has no `claim_id` or `written`.
+// Only a member's has a `claim_id` and `written`.
 data Position is Row { entry_id: Int, property: Text, value: Text, claim_id: Int?, written: Text? }
 
-// All that's now held to be true, by a member or by a ruling. Conflicts are worked out from this
-// whenever they're read, so no route can forget to open or close one.
+// All that's now held to be true, by a member, by a ruling or else by computation. Conflicts are
+// worked out from this whenever they're read, so no route can forget to open or close one.
 fn positions() -> sql.Rows<Position> {
   """
     select submission.entry_id, claim.property, claim.value, claim.id as claim_id, claim.written
@@ -62,6 +65,11 @@ fn positions() -> sql.Rows<Position> {
     where not claim.is_overruled
     union all
     select entry_id, property, accepted, null, null from {access.rulings()} where is_current
+    union all
+    select entry_id, property, value, null, null from {access.computed_values()}
+    where not exists (
+      select 1 from {access.rulings()} where ruling.is_current
+      and ruling.entry_id = computed_value.entry_id and ruling.property = computed_value.property)
     """
 }
 
@@ -82,7 +90,7 @@ type Standing = undisputed | disputed | accepted | overruled
 Standing is Json
 Standing is Row
 
-pub data Claim is Json, Row {
+pub data Claim is Row {
   id: Id<Claims>,
   entry_id: Int,
   submission_id: Int,
@@ -91,7 +99,10 @@ pub data Claim is Json, Row {
   written: Text,   // As its author sent it.
   value: Text,
   standing: Standing,
+  computed: Text?,
 }
+
+pub Claim is Json { writes_null = true }
 
 fn live_claims() -> sql.Rows<Claim> {
   """
@@ -107,7 +118,10 @@ fn live_claims() -> sql.Rows<Claim> {
           where other.entry_id = submission.entry_id and other.property = claim.property
           and other.value <> claim.value) then 'disputed'
         else 'undisputed'
-      end as standing
+      end as standing,
+      (select value from {access.computed_values()}
+        where computed_value.entry_id = submission.entry_id
+        and computed_value.property = claim.property) as computed
     from {access.claims()} join {access.live_submissions()} on submission.id = claim.submission_id
     """
 }
@@ -121,11 +135,42 @@ pub type TypedProperty = Line
 
 data NewClaim is Json { property: TypedProperty, value: Line }
 
-fn add_claim(member: Member, edit tx: Tx, id: Int, new: NewClaim) -> Created<Claim> {
-  _ = submissions.find_to_extend(edit tx, member, id)
+data CheckedClaim { submission_id: Int, new: NewClaim, computed: Int? }
+
+// A class number can take 50 ms, so it's worked out before the transaction, which may be run many
+// times. A submission's form never changes.
+fn check_claim(
+  _: Member,
+  take _key: http.CallKey,
+  request: http.Request,
+  id: Int,
+  new: NewClaim,
+) -> CheckedClaim {
+  property = computed.Property.listed_as(normal_property(new.property))
+    else return CheckedClaim { submission_id: id, new, computed: none }
+
+  reduced = error.found(
+    db.one<ReducedForm>(
+      "select reduced_a, reduced_b, reduced_c from {submissions.all()} filed where id = {id}"
+    )
+  )
+
+  CheckedClaim {
+    submission_id: id,
+    new,
+    computed: request.compute(() => property.value_for(reduced)),
+  }
+}
+
+fn add_claim(member: Member, edit tx: Tx, checked: CheckedClaim) -> Created<Claim> {
+  (id, new) = (checked.submission_id, checked.new)
+  property = normal_property(new.property)
+  entry_id = submissions.find_to_extend(edit tx, member, id).entry_id
+  if checked.computed is some(value) { computed.save(edit tx, entry_id, property, value) }
+
   claim_id = tx.execute_one<Int>("""
     insert into {access.own_claims(member)} (submission_id, property, written, value)
-    values ({id}, {normal_property(new.property)}, {new.property}, {normal_value(new.value)})
+    values ({id}, {property}, {new.property}, {normal_value(new.value)})
     on conflict (submission_id, property) do nothing returning id
     """)
     else fail error.conflict("That submission has a claim on that property.", code: "claimed")
@@ -137,12 +182,15 @@ fn delete_claim(member: Member, edit tx: Tx, id: Int) {
   tx.must_change("delete from {access.own_claims(member)} where id = {id}")
 }
 
-data Conflict is Json, Row {
+data Conflict is Row {
   entry_id: Int,
   property: Text,
   values: List<Text>,
   written: List<Text>,
+  computed: Text?,
 }
+
+Conflict is Json { writes_null = true }
 
 fn list_conflicts(_: Editor, paging: Paging) -> Page<Conflict> {
   rows: sql.Rows<Conflict> = """
@@ -150,7 +198,10 @@ fn list_conflicts(_: Editor, paging: Paging) -> Page<Conflict> {
       array(
         select spelling
         from unnest(array_agg(held.written), array_agg(held.claim_id)) quoted (spelling, id)
-        where id is not null group by spelling order by min(id)) as written
+        where id is not null group by spelling order by min(id)) as written,
+      (select value from {access.computed_values()}
+        where computed_value.entry_id = held.entry_id
+        and computed_value.property = held.property) as computed
     from {positions()} held group by entry_id, property having count(distinct value) > 1
     """
 

@@ -19,7 +19,7 @@ test "claims conflict when they give one property of one entry different values"
     expect make_claim(bo, 2, "Class  Number", "2").text_at("standing") == "disputed"
     expect ed.get("/conflicts").json_at("items")
       == `[{"entry_id":1,"property":"class number","values":["2","3"],`
-        + `"written":["class number","Class  Number"]}]`
+        + `"written":["class number","Class  Number"],"computed":"3"}]`
     expect standings(ann, 1) == ["undisputed", "undisputed", "disputed", "disputed"]
     expect ann.get("/entries/1").int_at("claims.items.size") == 4
     expect ann.get("/conflicts").status() == 403
@@ -44,7 +44,7 @@ test "a soft hyphen that's pasted from a paper doesn't hide a conflict" {
     _ = (make_claim(ann, 1, "class number", "1"), make_claim(bo, 2, "class num\u{ad}ber", "2"))
     expect join("ed", "editor").get("/conflicts").json_at("items")
       == `[{"entry_id":1,"property":"class number","values":["1","2"],`
-        + "\"written\":[\"class number\",\"class num\u{ad}ber\"]\}]"
+        + "\"written\":[\"class number\",\"class num\u{ad}ber\"],\"computed\":\"1\"\}]"
   })
 }
 
@@ -102,6 +102,7 @@ test "claims that are made at once still conflict" {
     })
 
     expect join("ed", "editor").get("/conflicts").json_at("items.0.values") == `["0","1","2"]`
+    expect standings(members[0], 1) == ["disputed", "disputed", "disputed"]
   })
 }
 
@@ -188,7 +189,8 @@ test "a space before a bracket doesn't hide a conflict" {
     expect standings(ann, 1) == ["disputed", "disputed"]
     expect column(ann.get("/entries/1/claims"), "property") == ["r(7)", "r(7)"]
     expect ed.get("/conflicts").json_at("items")
-      == `[{"entry_id":1,"property":"r(7)","values":["2","4"],"written":["r(7)","r (7)"]}]`
+      == `[{"entry_id":1,"property":"r(7)","values":["2","4"],"written":["r(7)","r (7)"],`
+        + `"computed":null}]`
 
     ruled = rule(ed, 1, "R( 7 )", "4", ["2"])
     expect ruled.status() == 201 and ruled.text_at("property") == "r(7)"

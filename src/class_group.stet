@@ -207,6 +207,11 @@ pub fn Class.order(self) -> Int { @powers().size }
 // The primitive classes among a discriminant's reduced forms.
 pub fn among(listed: [ReducedForm]) -> List<Class> { listed.filter_map(form => Class.of(form)) }
 
+// The number of primitive classes of its discriminant.
+pub fn Class.class_number(self) -> Int {
+  among(classes.reduced_forms(@reduced.discriminant())).size
+}
+
 // A class's powers give the order of each of them too, so this takes a few compositions a class.
 pub fn orders(group: [Class]) -> Map<Class, Int> {
   var found = Map<Class, Int>()

@@ -387,5 +387,30 @@ pub Migrations is db.Schema {
           = (old.entry_id, old.editor_id, old.property, old.accepted, old.rejected, old.reason)
         """,
     ),
+    db.step(
+      "create_computed_value",
+      """
+        create table computed_value (
+          entry_id bigint not null references entry,
+          property text not null,
+          value text not null,
+          primary key (entry_id, property))
+        """,
+    ),
+
+    // So not even an older build that's still running can add a claim that goes unchecked.
+    db_rules.on_insert(
+      "claim_is_checked",
+      "claim",
+      """
+        new.property not in ('class number', 'order') or not exists (
+          select 1 from submission join entry on entry.id = submission.entry_id
+          where submission.id = new.submission_id and entry.discriminant >= -100000000
+          and gcd(gcd(entry.reduced_a, entry.reduced_b), entry.reduced_c) = 1
+          and not exists (
+            select 1 from computed_value
+            where computed_value.entry_id = entry.id and computed_value.property = new.property))
+        """,
+    ),
   ]
 }

@@ -34,7 +34,8 @@ const with_odd_spaces: Sql = """
 test "claims and rulings that were saved with odd spaces meet the others" {
   after_upgrade([two_submissions, with_odd_spaces], () => {
     expect admin().get("/conflicts").json_at("items")
-      == `[{"entry_id":1,"property":"class number","values":["1","1 or 2"],"written":["class number"]}]`
+      == `[{"entry_id":1,"property":"class number","values":["1","1 or 2"],`
+        + `"written":["class number"],"computed":null}]`
     entry = admin().get("/entries/1")
     expect entry.int_at("claims.items.size") == 4
     expect entry.text_at("claims.items.2.standing") == "accepted"

@@ -12,6 +12,7 @@ import server/http
 import ./access { Role }
 import ./claims
 import ./collections
+import ./computed
 import ./database
 import ./discriminants
 import ./drafts
@@ -47,6 +48,8 @@ claim never uses sql.any_owned except [
   access.claims,
   access.own_claims,
   access.claims_for_editor,
+  access.computed_values,
+  access.computed_values_to_add,
   access.rulings,
   access.rulings_for_editor,
 
@@ -91,6 +94,9 @@ claim never uses access.own_notes except [notes.add_note, notes.list_own, notes.
 
 // An editor's rights would let any handler delete a member's claim, so only a ruling has them.
 claim never uses access.claims_for_editor except [rulings.add_ruling]
+
+// No route can change what a claim is checked against, except to save a value where there's none.
+claim never uses access.computed_values_to_add except [computed.save]
 
 fn add_routes(edit router: http.Router<Text>) {
   members.add_routes(edit router)

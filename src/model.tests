@@ -15,9 +15,11 @@ type Spelling = plain | capitals | padded | spaced
 type Value = Int where 1 <= it <= 3
 type Slot = Int where 0 <= it <= 11  // A position in one of the model's lists, which wraps around.
 
-table Property | listed: Str {
-  order        | "order(f)"
-  genus        | "genus(f)"
+// Both entries are the only class of their discriminant.
+table Property | listed: Str    | spaced: Str     | computed: Int? {
+  class_number | "class number" | "class  number" | 1
+  genus        | "genus(f)"     | "genus ( f )"   | none
+  order        | "order(f)"     | "order ( f )"   | none
 }
 
 table ShelfKind | path: Str     | items: Str {
@@ -68,12 +70,16 @@ fn Part.list(self) -> Str {
   }
 }
 
+fn Property.computed_json(self) -> Text {
+  if @computed is some(value) { json.quote("{value}") } else { "null" }
+}
+
 fn Held.written(self) -> Text {
   match @spelling {
     :plain => @property.listed
     :capitals => @property.listed.upper_ascii()
     :padded => " {@property.listed}\u{ad} "
-    :spaced => "{@property.name} ( f )"
+    :spaced => @property.spaced
   }
 }
 
@@ -147,7 +153,8 @@ fn Model.attach(edit self, version: Int, content: Content) {
 fn Model.decide(edit self, entry: EntryId, property: Property, accepted: Value, rejected: Value) {
   expect rule(@members[0], entry, property.listed, "{accepted}", ["{rejected}"]).status() == 403
   status = rule(@editor, entry, property.listed, "{accepted}", ["{rejected}"]).status()
-  is_claimed = not @values(entry, property).is_empty()
+  is_claimed =
+    @is_ruled(entry, property) or @live_claims(entry).any(held => held.property == property)
   expect status == if accepted == rejected { 400 } else if is_claimed { 201 } else { 404 }
   if status != 201 { return }
 
@@ -207,9 +214,15 @@ fn Model.is_accepted(self, entry: EntryId, property: Property, value: Int) -> Bo
   )
 }
 
-// Those that a member or a ruling now holds to be true.
+fn Model.is_ruled(self, entry: EntryId, property: Property) -> Bool {
+  @rulings.any(one => one.entry == entry and one.property == property)
+}
+
+// Those that a member or a ruling now holds to be true, and the computed one until there's a
+// ruling.
 fn Model.values(self, entry: EntryId, property: Property) -> List<Int> {
   [1, 2, 3].filter(value => {
+    if property.computed == value and not @is_ruled(entry, property) { return true }
     @is_accepted(entry, property, value) or @live_parts(entry).any(one => {
       one.content is :held(held)
         and held.property == property
@@ -276,6 +289,9 @@ fn Model.compare_entry(self, entry: EntryId, reader: Author) {
   expect standings(client, entry) == @live_claims(entry).map(held => @standing(entry, held))
   expect column(client.get("{path}/claims"), "written")
     == @live_claims(entry).map(held => held.written())
+  for i, held in @live_claims(entry) {
+    expect gathered.json_at("claims.items.{i}.computed") == held.property.computed_json()
+  }
 }
 
 fn Model.compare(self) {
@@ -298,13 +314,14 @@ fn Model.compare(self) {
 
   var conflicts = List<Text>()
   for entry in 1..=2 {
-    for property in [Property.genus, :order] {
+    for property in Property.all {
       values = @values(entry, property).map(value => "{value}")
       conflict = json.object()
         .put("entry_id", entry)
         .put("property", property.listed)
         .put("values", values)
         .put("written", @spellings(entry, property))
+        .put("computed", property.computed.map(value => "{value}"))
       if values.size > 1 { conflicts.push(conflict.finish()) }
     }
   }
@@ -314,7 +331,7 @@ fn Model.compare(self) {
 
 // ## Tests
 
-// Ann and Bo each have a version of both entries, and disagree about both properties of each. Ann
+// Ann and Bo each have a version of both entries, and disagree about each property of each. Ann
 // has two drafts and two collections, and Bo has one of each.
 fn busy_catalog() -> Model {
   var model = Model { members: [join("ann"), join("bo")], editor: join("ed", "editor") }

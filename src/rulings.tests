@@ -82,8 +82,8 @@ test "a ruling leaves other properties and other entries in dispute" {
     expect standings(ed, 1) == ["accepted", "overruled", "disputed", "disputed"]
     expect standings(ed, 2) == ["disputed", "disputed"]
     expect ed.get("/conflicts").json_at("items")
-      == `[{"entry_id":1,"property":"genus","values":["1","2"],"written":["genus"]},`
-        + `{"entry_id":2,"property":"order","values":["1","2"],"written":["order"]}]`
+      == `[{"entry_id":1,"property":"genus","values":["1","2"],"written":["genus"],"computed":null},`
+        + `{"entry_id":2,"property":"order","values":["1","2"],"written":["order"],"computed":"1"}]`
   })
 }
 
@@ -241,6 +241,8 @@ data Held { submission: Int, value: Int, is_overruled: Bool = false }
 
 test "standings and conflicts agree with a plain model" (steps: Steps) {
   set_time_limit(5m)
+  property = each("rank", "order")
+  computed: Int? = if property == "order" { 1 } else { none }
   with_server(() => {
     (ann, ed) = (join("ann"), join("ed", "editor"))
     _ = submit(ann, 1, 0, 1)
@@ -249,13 +251,13 @@ test "standings and conflicts agree with a plain model" (steps: Steps) {
       match step {
         :assert(value) => {
           submission = submit(ann, 2, 2, 1).int_at("id")
-          _ = make_claim(ann, submission, "order", "{value}")
+          _ = make_claim(ann, submission, property, "{value}")
           held.push(Held { submission, value })
         }
         :retract(at) => if at < held.size { _ = withdraw(ann, held.remove(at).submission) }
         :decide(winner, loser) => {
           is_sound = winner != loser and (accepted is not none or not held.is_empty())
-          expect (rule(ed, 1, "order", "{winner}", ["{loser}"]).status() == 201) == is_sound
+          expect (rule(ed, 1, property, "{winner}", ["{loser}"]).status() == 201) == is_sound
           if not is_sound { continue }
           accepted = winner
           for edit one in held {
@@ -266,7 +268,8 @@ test "standings and conflicts agree with a plain model" (steps: Steps) {
       }
 
       values = [1, 2, 3].filter(value => {
-        accepted == value or held.any(one => one.value == value and not one.is_overruled)
+        (accepted else computed) == value
+          or held.any(one => one.value == value and not one.is_overruled)
       })
 
       conflicts = ed.get("/conflicts")
