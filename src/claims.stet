@@ -11,6 +11,7 @@ import server/row
 import server/row_ids { Id }
 import server/verbs { Verbs }
 import ./access { Claims, Editor, Member }
+import ./class_group { Class }
 import ./computed
 import ./forms { ReducedForm }
 import ./inputs { Line, Paging }
@@ -146,20 +147,16 @@ fn check_claim(
   id: Int,
   new: NewClaim,
 ) -> CheckedClaim {
-  property = computed.Property.listed_as(normal_property(new.property))
-    else return CheckedClaim { submission_id: id, new, computed: none }
-
+  unchecked = CheckedClaim { submission_id: id, new, computed: none }
+  property = computed.Property.listed_as(normal_property(new.property)) else return unchecked
   reduced = error.found(
     db.one<ReducedForm>(
       "select reduced_a, reduced_b, reduced_c from {submissions.all()} filed where id = {id}"
     )
   )
 
-  CheckedClaim {
-    submission_id: id,
-    new,
-    computed: request.compute(() => property.value_for(reduced)),
-  }
+  class = Class.of(reduced) else return unchecked
+  CheckedClaim { ..unchecked, computed: request.compute(() => property.value_for(class)) }
 }
 
 fn add_claim(member: Member, edit tx: Tx, checked: CheckedClaim) -> Created<Claim> {

@@ -1,5 +1,6 @@
 // The values that claims are checked against. Each is saved with an entry's first claim on its
 // property, since it never changes, and a list of conflicts can't wait for thousands of them.
+import sql { Row }
 import server/db { Tx }
 import ./access
 import ./class_group { Class }
@@ -15,9 +16,7 @@ pub fn Property.listed_as(property: Str) -> Property? {
   Property.all.first_where(one => one.listed == property)
 }
 
-// There's none unless the entry is primitive and in range.
-pub fn Property.value_for(self, reduced: ReducedForm) -> Int? {
-  class = try Class.of(reduced)
+pub fn Property.value_for(self, class: Class) -> Int {
   match self {
     :class_number => class.class_number()
     :order => class.order()
@@ -30,4 +29,47 @@ pub fn save(edit tx: Tx, entry_id: Int, property: Str, value: Int) {
     insert into {access.computed_values_to_add()} (entry_id, property, value)
     values ({entry_id}, {property}, {digits}) on conflict (entry_id, property) do nothing
     """)
+}
+
+data Unchecked is Row { entry_id: Int, reduced: ReducedForm, discriminant: Int }
+
+// Saves the values that earlier releases' claims lack, which a migration's SQL can't work out.
+// It commits as it goes, so a start that's cut short leaves less for the next.
+pub fn check_saved_claims() {
+  for property in Property.all {
+    unchecked = db.all<Unchecked>("""
+      select id as entry_id, reduced_a, reduced_b, reduced_c, discriminant
+      from {access.entries()} where id in (
+        select submission.entry_id
+        from {access.claims()} join {access.live_submissions()} on submission.id = claim.submission_id
+        where claim.property = {property.listed}
+        except select entry_id from {access.computed_values()} where property = {property.listed})
+      order by discriminant, id
+      """)
+
+    for entries in unchecked.chunks_by(one => one.discriminant) {
+      values = values_for(property, entries)
+      if values.is_empty() { continue }
+      db.transaction(tx => {
+        for (entry_id, value) in values { save(edit tx, entry_id, property.listed, value) }
+      })
+    }
+  }
+}
+
+// By entry's id. The entries have one discriminant, so they share a class number.
+fn values_for(property: Property, entries: [Unchecked]) -> List<(Int, Int)> {
+  var values = List<(Int, Int)>()
+  for one in entries {
+    class = Class.of(one.reduced) else continue
+    value = if property == :class_number and not values.is_empty() {
+      values[0].1
+    } else {
+      property.value_for(class)
+    }
+
+    values.push((one.entry_id, value))
+  }
+
+  values
 }

@@ -3,7 +3,7 @@ import keys
 import sql
 import unicode
 import server/db { Schema }
-import server/scenarios
+import server/scenarios { kill, start }
 import server/test_db
 import ./claims { normal_property }
 import ./main
@@ -35,7 +35,7 @@ test "claims and rulings that were saved with odd spaces meet the others" {
   after_upgrade([two_submissions, with_odd_spaces], () => {
     expect admin().get("/conflicts").json_at("items")
       == `[{"entry_id":1,"property":"class number","values":["1","1 or 2"],`
-        + `"written":["class number"],"computed":null}]`
+        + `"written":["class number"],"computed":"1"}]`
     entry = admin().get("/entries/1")
     expect entry.int_at("claims.items.size") == 4
     expect entry.text_at("claims.items.2.standing") == "accepted"
@@ -239,6 +239,75 @@ test "any saved property gets the spelling that a new one would" (drawn: [[Piece
   expect_respelled_as_new(drawn.map(one => one.map(piece => pieces[piece]).join("")))
 }
 
+// ## Computed values
+
+// Starts the server on rows from the last release that checked no claims. Its last step was
+// "ruling_words_are_final". Each entry has one submission, with the same id.
+fn after_checking_upgrade(entries: Sql, rest: Sql, scene: fn()) {
+  submissions: Sql = """
+    insert into submission (entry_id, member_id, a, b, c, p, q, r, s)
+    select id, 1, reduced_a, reduced_b, reduced_c, 1, 0, 0, 1 from entry order by id
+    """
+
+  test_db.run(main.main, Migrations.steps[..44], inserts: [entries, submissions, rest], scene)
+}
+
+const of_minus_23: Sql =
+  "insert into entry (reduced_a, reduced_b, reduced_c) values (1, 1, 6), (2, 1, 3)"
+
+test "a saved claim is checked, and a saved ruling still has the last word" {
+  saved: Sql = """
+    insert into claim (submission_id, property, written, value)
+    values (1, 'class number', 'class number', '2'), (2, 'class number', 'class number', '2');
+    insert into ruling (entry_id, editor_id, property, accepted, rejected, reason)
+    values (2, 1, 'class number', '2', array[]::text[], 'Up to mirror images')
+    """
+
+  after_checking_upgrade(of_minus_23, saved, () => {
+    for _ in 0..2 {
+      expect standings(admin(), 1) == ["disputed"] and standings(admin(), 2) == ["accepted"]
+      for id in 1..=2 {
+        expect column(admin().get("/entries/{id}/claims"), "computed") == ["3"]
+      }
+
+      expect column(admin().get("/conflicts"), "entry_id") == ["1"]
+      kill()
+      start([])
+    }
+  })
+}
+
+test "each saved claim gets its own entry's value, unless it has none or is an extra one" {
+  entries: Sql = """
+    insert into entry (reduced_a, reduced_b, reduced_c)
+    values (1, 1, 6), (2, 2, 2), (1, 0, 3), (2, 1, 3), (1, 1, 25000001), (1, 0, 25000000)
+    """
+
+  saved: Sql = """
+    insert into claim (submission_id, property, written, value)
+    select id, property, property, '7'
+    from submission, unnest(array['class number', 'order', 'class\u{a0}number']) property
+    order by id, property
+    """
+
+  after_checking_upgrade(entries, saved, () => {
+    for i, expected in [
+      [`"3"`, "null", `"1"`],
+      ["null", "null", "null"],
+      [`"1"`, "null", `"1"`],
+      [`"3"`, "null", `"3"`],
+      ["null", "null", "null"],
+      [`"2000"`, "null", `"1"`],
+    ] {
+      listed = admin().get("/entries/{i + 1}/claims")
+      for k, computed in expected {
+        expect listed.json_at("items.{k}.computed") == computed
+        expect (listed.text_at("items.{k}.standing") == "disputed") == (computed != "null")
+      }
+    }
+  })
+}
+
 // ## Any catalog that the first release saved
 
 const spelling_count = 4
@@ -254,6 +323,11 @@ const class_group = Property {
 const r_of_7 = Property {
   listed: "r(7)",
   spellings: ["r (7)", "r( 7 )", "r\u{a0}(7)", "r \u{ad}(7)"],
+}
+
+const class_number = Property {
+  listed: "class number",
+  spellings: ["class number", "class\u{a0}number", "class num\u{ad}ber", "class\u{2009}number"],
 }
 
 const values: [Str] = ["C4", "C2 x C2", "C2\u{a0}x C2"]
@@ -303,7 +377,7 @@ fn old_catalog(spellings: [Str], steps: OldSteps) -> List<Sql> {
 
 test "an editor can settle each conflict that an upgrade leaves, as it's listed" (steps: OldSteps) {
   set_time_limit(5m)
-  spelled = each(class_group, r_of_7)
+  spelled = each(class_group, r_of_7, class_number)
   after_upgrade(old_catalog(spelled.spellings, steps), () => {
     conflicts = admin().get("/conflicts")
     for i in 0..conflicts.int_at("items.size") {
