@@ -59,18 +59,20 @@ data Position is Row { entry_id: Int, property: Text, value: Text, claim_id: Int
 
 // All that's now held to be true, by a member, by a ruling or else by computation. Conflicts are
 // worked out from this whenever they're read, so no route can forget to open or close one.
+// A ruling displaces a computed value by a sort. With `not exists`, Postgres compares every pair if
+// it last counted the rulings when there were few.
 fn positions() -> sql.Rows<Position> {
   """
     select submission.entry_id, claim.property, claim.value, claim.id as claim_id, claim.written
     from {access.claims()} join {access.live_submissions()} on submission.id = claim.submission_id
     where not claim.is_overruled
     union all
-    select entry_id, property, accepted, null, null from {access.rulings()} where is_current
-    union all
-    select entry_id, property, value, null, null from {access.computed_values()}
-    where not exists (
-      select 1 from {access.rulings()} where ruling.is_current
-      and ruling.entry_id = computed_value.entry_id and ruling.property = computed_value.property)
+    (select distinct on (entry_id, property) entry_id, property, value, null::bigint, null::text
+      from (
+        select entry_id, property, accepted as value, 1 as rank from {access.rulings()} where is_current
+        union all
+        select entry_id, property, value, 2 from {access.computed_values()}) ranked
+      order by entry_id, property, rank)
     """
 }
 

@@ -146,14 +146,18 @@ def longest_conflicts():
     assert [one["written"] for one in conflicts if one["entry_id"] == made[0]["entry_id"]] == expected
 
 
-with open("server.log", "w") as log:
-    settings = {**os.environ, "ADMIN_TOKEN": ADMIN}
-    server = subprocess.Popen([os.environ["PROGRAM"]], env=settings, stdout=log, stderr=log)
-    try:
-        wait_until_up()
-        members_at_once()
-        longest_texts()
-        longest_conflicts()
-    finally:
-        server.terminate()
-        server.wait()
+def run(*checks):
+    with open("server.log", "w") as log:
+        settings = {**os.environ, "ADMIN_TOKEN": ADMIN}
+        server = subprocess.Popen([os.environ["PROGRAM"]], env=settings, stdout=log, stderr=log)
+        try:
+            wait_until_up()
+            for check in checks:
+                check()
+        finally:
+            server.terminate()
+            server.wait()
+
+
+if __name__ == "__main__":
+    run(members_at_once, longest_texts, longest_conflicts)
