@@ -3,7 +3,8 @@
 A research group's catalog of positive definite binary quadratic forms, ax² + bxy + cy². It files
 each submitted form under the entry for its Gauss-reduced form, translates worked examples into that
 form's coordinates, and sends conflicting claims to an editor. An entry gathers its versions,
-contributors, examples, notes, claims, citing drafts and collections.
+contributors, examples, notes, claims, citing drafts and collections. It also lists a discriminant's
+classes, composes forms, and checks claims about class numbers and orders.
 
 It's an HTTP service in Stet, with its data in Postgres 14 or later.
 
@@ -15,6 +16,8 @@ It's an HTTP service in Stet, with its data in Postgres 14 or later.
 That serves http://127.0.0.1:8080 on a development database. For production, `stet release` builds
 a program that reads ADMIN_TOKEN, DATABASE_URL, HOST, PORT and HOSTS (the names it answers to).
 It upgrades the database as it starts. Stop older copies first, since their writes may then fail.
+The first start also checks the claims that were saved before any were checked, which takes up to
+50 ms for each of their discriminants. If it's stopped, the next start goes on from there.
 
 In another shell with the same ADMIN_TOKEN, add a member and submit one class in two ways:
 
@@ -49,8 +52,11 @@ All but `GET /healthz` need a bearer token. Bodies are JSON, and a field with `?
 | `DELETE /examples/:id`, `/notes/:id`, `/claims/:id` | | Deletes your own |
 | `GET /notes` | | Lists your own |
 | `GET /entries` | | Takes `?discriminant=` |
-| `GET /entries/:id` | | Shows the entry, with the first page of each list below |
+| `GET /entries/:id` | | Shows the entry, its `order` and `inverse`, and the first page of each list below |
 | `GET /entries/:id/LIST` | | `versions`, `contributors`, `examples`, `notes`, `claims`, `rulings`, `drafts` or `collections` |
+| `GET /discriminants/:d` | | Gives its `class_number` and `structure`, and counts its classes in `total` and `missing` |
+| `GET /discriminants/:d/classes` | | Lists its classes, by a and then b. Takes `?missing=true` |
+| `GET /compose?a=&b=&c=&a2=&b2=&c2=` | | Composes two forms, and gives an item of that list |
 | `GET /conflicts` | | Editors only. Lists the properties in dispute, with their `values` |
 | `POST /entries/:id/rulings` | `property`, `accepted`, `rejected` (a list), `reason` | Editors only |
 | `POST /drafts`, `/collections` | `title` | |
@@ -72,6 +78,22 @@ All but `GET /healthz` need a bearer token. Bodies are JSON, and a field with `?
 - A write that's repeated with the same `Idempotency-Key` header is done once, except for the two
   that make tokens.
 
+## Discriminants and checked claims
+A discriminant is **in range** from -3 to -100,000,000. Larger forms can still be submitted. A form is
+primitive if its coefficients have no common factor.
+
+- A discriminant's list has each of its reduced forms, as `reduced`, `primitive`, `order`, `inverse`,
+  `entry_id` and `versions`. A class is missing if it has no version that isn't withdrawn.
+- `order` and `inverse` are null unless the form is primitive and in range. `class_number` counts the
+  primitive classes, and `structure` has their group's invariant factors.
+- A discriminant that's out of range, or isn't 0 or 1 modulo 4, gets 400. Composing forms of different
+  discriminants, or one that isn't primitive, gets 422.
+- On an entry that's primitive and in range, the properties **"class number"** and **"order"** have a
+  value that the catalog computes. A claim or a conflict shows it as `computed`, or else has null.
+- That counts as one more value held, until an editor rules on that property of that entry. So a claim
+  that differs is saved but `disputed`, even if it only says "three" for "3". After a ruling,
+  `computed` is only shown.
+
 ## What members should know
 - **The admin could sign in as you.** The admin replaces lost tokens, and a new token opens all that's
   yours, including your earlier private notes. Your own token then stops working.
@@ -80,7 +102,7 @@ All but `GET /healthz` need a bearer token. Bodies are JSON, and a field with `?
   Write "class number" and "Hurwitz class number".
 - **Different names for one quantity never conflict,** so use the name that the entry already has.
   Spaces next to ASCII punctuation are ignored, which makes "r (7)" the same as "r(7)". But nothing
-  tells the catalog that "h(D)" is the "class number".
+  tells the catalog that "h(D)" is the "class number", so a claim on "h(D)" isn't checked.
 
 ## How sure it is
 **Proved,** of the arithmetic in src/forms.stet, for every input within the limits:
@@ -91,6 +113,16 @@ All but `GET /healthz` need a bearer token. Bodies are JSON, and a field with `?
 - An example's value is exact, and its translation gives the same integer, without overflow.
   Different points stay different.
 
+**Proved,** in src/classes.stet and src/class_group.stet, for every discriminant in range:
+- Its list has all of its reduced forms and nothing else, by a and then b. Each of its forms reduces
+  to exactly one of those.
+- Any two of its primitive classes compose without overflow, to a primitive reduced form of the same
+  discriminant. That's the reduction of a direct composite in Gauss's sense, and it's the same however
+  the two are written or ordered.
+
+Paging that list, reading the two forms from a request, and orders, inverses, class numbers and
+structures are only tested.
+
 **Proved,** of what the routes can reach, in src/submissions.stet, src/notes.stet and src/main.stet:
 - Of the catalog's tables, a withdrawal only reaches submissions and entries. So it removes no
   citation or collected entry, and neither reads nor changes a note. It writes once, and only after
@@ -100,7 +132,8 @@ All but `GET /healthz` need a bearer token. Bodies are JSON, and a field with `?
 - Notes are only reached by adding one, deleting one, listing your own and listing an entry's. None
   of those returns another member's private note, whatever has been withdrawn. That holds because
   each note is checked on every call, and one that fails the check gets a 500.
-- Only the handler that makes a ruling can write to another member's claims.
+- Only the handler that makes a ruling can write to another member's claims, so a computed value
+  can't mark one as overruled.
 
 These proofs know which functions are called, and not what their SQL does. They trust sign-in to
 name the caller, and each function in src/access.stet to give just the table and the rights that it
@@ -118,10 +151,14 @@ order or refusal gives a private note away, are only tested. Nothing checks how 
   and is current until a later one on the same entry and property replaces it.
 - A claim's `written` never changes, and nor do its property and value, unless a migration lifts that
   rule. It's only overruled or restored by a ruling on its own entry, property and value.
+- A new claim on "class number" or "order" has a computed value saved beside it, if its entry is
+  primitive and in range. The database doesn't check that the value is right.
 
 **Only tested:** the rest of the routes and their SQL. That covers finding a form's entry, refusing
 oversized input, who may change what, what each list shows, how properties are compared and quoted,
-and conflicts and standings.
+and conflicts and standings, including that a ruling displaces a computed value.
+- src/class_group.tests compares composition and orders with Dirichlet's method for small
+  discriminants, and tries the group's laws and structure on generated ones of any size in range.
 - src/model.tests compares every list of an entry, a draft or a collection, and the conflicts, with a
   plain model, after generated steps. Others try each change to a member's work first.
 - src/notes.tests checks that a member, an editor and the admin get the same replies, byte for byte,
@@ -133,3 +170,4 @@ and conflicts and standings.
   the accepted claims are those that the rulings accept, and each conflict can be settled. It
   also checks that an upgrade takes the same spaces out of a property as the server does.
 - test/catalog.py runs the built server with eight members at once, and the largest inputs.
+- test/discriminants.py times it on a group of 20,630 classes, and with 5,000 checked claims.

@@ -95,7 +95,7 @@ claim never uses access.own_notes except [notes.add_note, notes.list_own, notes.
 // An editor's rights would let any handler delete a member's claim, so only a ruling has them.
 claim never uses access.claims_for_editor except [rulings.add_ruling]
 
-// No route can change what a claim is checked against, except to save a value where there's none.
+// No new route can change the values that claims are checked against, except through `save`.
 claim never uses access.computed_values_to_add except [computed.save]
 
 fn add_routes(edit router: http.Router<Text>) {
