@@ -135,7 +135,6 @@ fn composite(f: ReducedForm, g: ReducedForm) -> Form {
   proof product_is_bounded(triple.u, max_a, pair.v, max_a)
   (e, v, w) = (triple.gcd, triple.u * pair.v, triple.v)
   (alpha, beta) = (triple.a_part * pair.a_part, triple.a_part * pair.b_part)
-  prove f.a == e * alpha and g.a == e * beta
   prove 1 <= alpha <= f.a and 1 <= beta <= g.a
 
   proof product_is_bounded(v, max_a * max_a, n, max_a)
@@ -174,11 +173,12 @@ fn bezout(a: Int, b: Int) -> Bezout {
     invariant sign == 1 or sign == -1
     invariant 0 <= u <= max(b.abs(), 1) and 0 <= v <= a and 0 <= next_u and 0 <= next_v
     invariant a == gcd * next_v + rest * v and b.abs() == gcd * next_u + rest * u
+
+    // This is what makes the last pair of parts coprime.
     invariant u * next_v - v * next_u == sign
     decreases rest
 
     q = gcd / rest
-    prove next_u <= b.abs() and next_v <= a
     (gcd, rest) = (rest, gcd - q * rest)
     (u, next_u) = (next_u, u + q * next_u)
     (v, next_v) = (next_v, v + q * next_v)

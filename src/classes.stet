@@ -42,10 +42,6 @@ pub fn reduced_forms(d: Discriminant) -> List<ReducedForm> {
       if f.discriminant() == d and f.a < a { found.has(f) }
     }
 
-    invariant every i in 0..found.size {
-      every j in 0..i { comes_before(found[j], found[i]) }
-    }
-
     // b is odd just if d is.
     var b = 1 - a + (a + 1 - d) % 2
     while b <= a {
@@ -56,10 +52,6 @@ pub fn reduced_forms(d: Discriminant) -> List<ReducedForm> {
 
       invariant every f: ReducedForm {
         if f.discriminant() == d and (f.a < a or (f.a == a and f.b < b)) { found.has(f) }
-      }
-
-      invariant every i in 0..found.size {
-        every j in 0..i { comes_before(found[j], found[i]) }
       }
 
       if form_with(d, a, b) is some(form) { found.push(form) }

@@ -49,8 +49,6 @@ proof fn coefficients_are_small(f: ReducedForm) {
   require f.discriminant() >= least_discriminant
   claim f.discriminant() < 0
   claim 1 <= f.a <= max_a and 1 <= f.c <= f.a * f.c <= -least_discriminant / 3
-
-  prove f.b * f.b <= f.a * f.a <= f.a * f.c
 }
 
 proof fn product_is_bounded(x: Int, most_x: Int, y: Int, most_y: Int) {
@@ -61,9 +59,6 @@ proof fn product_is_bounded(x: Int, most_x: Int, y: Int, most_y: Int) {
 proof fn middle_coefficients_agree(f: ReducedForm, g: ReducedForm) {
   require f.discriminant() == g.discriminant()
   claim (g.b + f.b) % 2 == 0 and (g.b - f.b) % 2 == 0
-
-  prove (f.b - f.discriminant()) % 2 == 0 by { cases f.b % 2 == 0 }
-  prove (g.b - g.discriminant()) % 2 == 0 by { cases g.b % 2 == 0 }
 }
 
 proof fn cube_is_found(f: ExactForm, g: ExactForm, n: Int, t: Int, cube: Cube) {
@@ -74,13 +69,6 @@ proof fn cube_is_found(f: ExactForm, g: ExactForm, n: Int, t: Int, cube: Cube) {
   require cube.l == cube.u * n - cube.w * f.c - t * cube.beta
   require cube.m == cube.v * f.c + cube.u * g.c - t * cube.sigma
   claim cube.first() == f and cube.second() == g
-
-  Cube { e, alpha, beta, sigma, k, l, m, .. } = cube
-  prove e * (sigma * n - beta * g.c + alpha * f.c) == 0
-  prove sigma * n == beta * g.c - alpha * f.c
-  prove alpha * l - beta * k == n
-  prove beta * m - sigma * l == f.c
-  prove alpha * m - sigma * k == g.c
 }
 
 spec fn Cube.x(self) -> Matrix { Matrix { p: @e, q: -@k, r: -@l, s: -@m } }
@@ -94,9 +82,6 @@ proof fn cube_multiplies_values(cube: Cube, at: Points) {
   (p, q) = (cube.e * at.x1 - cube.l * at.y1, -cube.k * at.x1 - cube.m * at.y1)
   (r, s) = (cube.beta * at.y1, cube.alpha * at.x1 + cube.sigma * at.y1)
   (factor, g, h) = (value(cube.first(), at.x1, at.y1), cube.second(), cube.third())
-  prove value(h, p, r) == factor * g.a
-  prove 2 * h.a * p * q + h.b * (p * s + q * r) + 2 * h.c * r * s == factor * g.b
-  prove value(h, q, s) == factor * g.c
   prove bilinear(cube.x(), at) == p * at.x2 + q * at.y2
   prove bilinear(cube.y(), at) == r * at.x2 + s * at.y2
   substitution_scales_values(h, Matrix { p, q, r, s }, factor, g, at.x2, at.y2)
@@ -143,16 +128,7 @@ proof fn third_is_small(g: ReducedForm, cube: Cube) {
 
   coefficients_are_small(g)
   third_from_second(g.exact(), cube)
-  product_is_bounded(cube.beta, max_a, cube.k, max_a)
-  prove 0 < cube.e * g.c <= g.a * g.c
-  prove cube.third().a > 0
-  last_is_positive(cube.third())
   quotient_is_small(cube.e * g.c, cube.k, g.b + cube.beta * cube.k, cube.alpha, cube.third().c)
-}
-
-proof fn last_is_positive(f: ExactForm) {
-  require f.a > 0, discriminant(f) < 0
-  claim f.c > 0
 }
 
 proof fn quotient_is_small(base: Int, k: Int, step: Int, divisor: Int, quotient: Int) {
@@ -192,25 +168,17 @@ proof fn swapped_cubes_agree(
   claim forms.are_equivalent(h, other)
 
   Cube { e, alpha, beta, sigma, u, v, w, .. } = one
-  prove e * sigma == two.e * two.sigma
+
+  // Each cube's e divides the other's.
   prove two.e == e * (two.u * beta + two.v * alpha + two.w * sigma)
   prove e == two.e * (u * two.beta + v * two.alpha + w * two.sigma)
-  divisor_is_smaller(e, two.u * beta + two.v * alpha + two.w * sigma)
-  divisor_is_smaller(two.e, u * two.beta + v * two.alpha + w * two.sigma)
   prove two.e == e
   prove two.alpha == beta and two.beta == alpha and two.sigma == sigma
 
   (dk, dl, dm) = (two.l - one.k, two.k - one.l, two.m - one.m)
   t = u * dk + v * dl + w * dm
-  prove alpha * dl == beta * dk and alpha * dm == sigma * dk and beta * dm == sigma * dl
-  prove dk == t * alpha
-  prove other.a == h.a and other.b == h.b + 2 * h.a * t
-  prove discriminant(other.exact()) == discriminant(h.exact())
-  prove h.a * (other.c - h.c - t * (h.b + h.a * t)) == 0
-  prove forms.turns_into(h.exact(), Matrix { p: 1, q: t, r: 0, s: 1 }, other.exact())
-}
 
-proof fn divisor_is_smaller(divisor: Int, quotient: Int) {
-  require divisor > 0, divisor * quotient > 0
-  claim divisor <= divisor * quotient
+  // So their k, l and m differ by t times alpha, beta and sigma.
+  prove dk == t * alpha
+  prove forms.turns_into(h.exact(), Matrix { p: 1, q: t, r: 0, s: 1 }, other.exact())
 }

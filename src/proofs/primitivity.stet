@@ -13,17 +13,13 @@ proof fn gcd_decides_primitivity(f: ReducedForm) {
   all = pair.gcd(f.c)
   if all > 1 {
     of = ExactForm { a: pair / all * (f.a / pair), b: pair / all * (f.b / pair), c: f.c / all }
-    prove pair == all * (pair / all) and f.a == pair * (f.a / pair) and f.b == pair * (f.b / pair)
     multiple_is_not_primitive(f.exact(), Multiple { factor: all, of })
   } else {
     prove every m: Multiple {
       if m.factor > 1 { f.exact() != scaled(m.factor, m.of) }
     } by {
       if f.exact() == scaled(m.factor, m.of) {
-        prove m.factor <= f.a
         prove f.a % m.factor == 0 and f.b % m.factor == 0 and f.c % m.factor == 0
-        prove pair % m.factor == 0
-        prove all % m.factor == 0
       }
     }
   }
@@ -118,6 +114,7 @@ proof fn factor_divides_value(
   require composes_by(f, g, scaled(m.factor, m.of), x, y), weights.of(g) == 1
   claim value(f, x1, y1) == m.factor * value_left(m.of, x, y, weights, x1, y1)
 
+  // One for each of the values of g that the weights combine.
   product_has_factor(f, g, m, x, y, Points { x1, y1, x2: 1, y2: 0 })
   product_has_factor(f, g, m, x, y, Points { x1, y1, x2: 0, y2: 1 })
   product_has_factor(f, g, m, x, y, Points { x1, y1, x2: 1, y2: 1 })
