@@ -10,8 +10,8 @@ None.
 3. A form that isn't positive definite, or an oversized input, is refused and never rounded. A
    coefficient or an example's coordinate is oversized beyond ±1,000,000,000.
 4. Withdrawing a submission never breaks anyone's citation or collection.
-5. Nobody but its author is shown a private note, before or after a withdrawal. Only replies have to
-   hide one, and not how long they take.
+5. Nobody but its author is shown a private note, or finds or counts one by a search, before or after
+   a withdrawal. Only replies have to hide one, and not how long they take.
 6. Claims that conflict wait for an editor, and only an editor can overrule one. Spaces next to
    punctuation never hide a conflict, except for the saved extra claims below.
 7. Nobody changes or withdraws another member's work.
@@ -22,6 +22,9 @@ None.
 11. Composition is exact. It gives a primitive reduced form of the same discriminant, and the same one
     however the two classes are written or ordered.
 12. A computed value never overrules a claim or a ruling, and an editor can settle every conflict.
+13. A search lists an entry at most once, and never one that doesn't have the text.
+14. A search saves nothing, and without `text` the list of entries has no `matches`, and isn't
+    narrowed by what's written on them.
 
 ## Other rules
 - Forms needn't be primitive. (2, 0, 2) and (1, 0, 1) are different entries.
@@ -33,6 +36,10 @@ None.
 - The routes for discriminants and composition save nothing, and answer within two seconds.
 - Each submission is a version of its own, even if it repeats another's coefficients.
 - Examples, notes and claims go on your own submission. To add to an entry, submit a version of it.
+- A search looks in the notes and comments that the entry shows to the member who is searching. That
+  includes their own private notes, so two members' `matches` can differ.
+- A search's text is taken as it's sent. It may be all spaces, it isn't trimmed or normalized, and its
+  characters are counted as Unicode code points. Only the case of A to Z is ignored.
 - An entry's contributors are the members with a version of it that isn't withdrawn.
 - A withdrawal is final. The submission can't be newly cited or added to (409), and the group can
   still read its form and who sent it. Its author keeps its notes, in `GET /notes`.
