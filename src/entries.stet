@@ -16,6 +16,7 @@ import ./forms { Form, ReducedForm, Reduction }
 import ./inputs { Paging, first_page }
 import ./notes { Note }
 import ./rulings { Ruling }
+import ./search { Phrase }
 import ./submissions { Submission }
 
 pub fn add_routes(edit router: http.Router<Text>) {
@@ -53,10 +54,25 @@ fn look_up(_: Member, edit tx: Tx, asked: Asked) -> Lookup {
 
 data Filter is http.Query { discriminant: Int? = none }
 
-fn list_entries(_: Member, filter: Filter, paging: Paging) -> Page<Entry> {
+// This is apart from the filter, since an empty `text` is refused and an empty `discriminant`
+// isn't.
+data Search { text: Phrase? = none }
+Search is http.Query { null_is_none = false }
+
+// Only a search's items have `matches`.
+data Listed is Json { entry: format.Flat<Entry>, matches: Int? = none }
+
+fn list_entries(member: Member, filter: Filter, sought: Search, paging: Paging) -> Page<Listed> {
   var rows = access.entries()
   if filter.discriminant is some(wanted) { rows = rows.where("discriminant = {wanted}") }
-  db.page<Entry>(rows, "id", paging.page())
+  if sought.text is some(phrase) {
+    found = search.among(rows, member, phrase, paging.page())
+    items = found.items.map(one => Listed { entry: one.entry, matches: one.matches })
+    return Page { items, next: found.next }
+  }
+
+  page = db.page<Entry>(rows, "id", paging.page())
+  Page { items: page.items.map(entry => Listed { entry: format.Flat(entry) }), next: page.next }
 }
 
 // An entry with the first page of each of its lists. Each list has a route for the other pages.

@@ -21,6 +21,7 @@ import ./examples
 import ./members
 import ./notes
 import ./rulings
+import ./search
 import ./submissions
 
 // Every table's rows come from `sql.any_owned`, so these are the only ways to them, and a new
@@ -88,8 +89,8 @@ claim never uses access.own_collections except [
 ]
 
 // Only these reach notes. `delete_note` returns nothing, and the others each claim that they return
-// no private note of another member's.
-claim never uses access.notes_seen_by except [notes.of_entry]
+// or count no private note of another member's.
+claim never uses access.notes_seen_by except [notes.of_entry, search.among]
 claim never uses access.own_notes except [notes.add_note, notes.list_own, notes.delete_note]
 
 // An editor's rights would let any handler delete a member's claim, so only a ruling has them.

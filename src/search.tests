@@ -1,0 +1,134 @@
+import json
+import keys
+import server/scenarios { Reply, TestClient }
+import ./scenes { admin, ids, join, make_claim, server_keys, submit, with_server, withdraw }
+
+with scenarios, Keys, keys.KeyChecks = server_keys()
+
+fn write(member: TestClient, submission_id: Int, text: Str, visibility: Str = "group") -> Reply {
+  body = json.object().put("visibility", visibility).put("text", text).finish()
+  member.post("/submissions/{submission_id}/notes", body)
+}
+
+fn add_comment(member: TestClient, submission_id: Int, text: Str) -> Reply {
+  body = json.object().object("point", json.object().put("x", 1).put("y", 0)).put("comment", text)
+  member.post("/submissions/{submission_id}/examples", body.finish())
+}
+
+// Each entry that's found, with its `matches`.
+fn found(reader: TestClient, text: Str) -> List<(Int, Int)> {
+  page = reader.get("/entries?text={text.percent_encode()}")
+  expect page.status() == 200
+  List.filled_by(
+    page.int_at("items.size"),
+    i => (page.int_at("items.{i}.id"), page.int_at("items.{i}.matches")),
+  )
+}
+
+test "a search finds text anywhere in a note, whatever its case" {
+  with_server(() => {
+    (ann, bob) = (join("ann"), join("bob"))
+    _ = (submit(ann, 6, 5, 2), submit(ann, 1, 1, 6))
+    _ = (write(ann, 1, "Generates the class group."), write(ann, 2, "The principal class."))
+
+    expect bob.get("/entries?text=generat").body
+      == `{"items":[{"id":1,"reduced":{"a":2,"b":-1,"c":3},"discriminant":"-23","matches":1}]}`
+    expect found(bob, "CLASS") == [(1, 1), (2, 1)]
+    expect found(bob, "class group") == [(1, 1)]
+    expect found(bob, "group class") == []
+  })
+}
+
+test "a search counts each note and comment once, until it's withdrawn or deleted" {
+  with_server(() => {
+    (ann, bob) = (join("ann"), join("bob"))
+    _ = (submit(ann, 6, 5, 2), submit(bob, 2, -1, 3))
+    note = write(ann, 1, "A prime, and another prime")
+    _ = add_comment(bob, 2, "2 is a split prime")
+    expect bob.post("/submissions/2/examples", `{"point":{"x":0,"y":1}}`).status() == 201
+    expect found(bob, "prime") == [(1, 2)]
+
+    _ = withdraw(bob, 2)
+    expect found(bob, "prime") == [(1, 1)]
+
+    _ = ann.delete("/notes/{note.text_at("id")}")
+    expect found(bob, "prime") == []
+  })
+}
+
+test "no character of a search is special, and only the case of A to Z is ignored" {
+  with_server(() => {
+    ann = join("ann")
+    _ = (submit(ann, 1, 0, 1), submit(ann, 1, 1, 1), submit(ann, 1, 0, 2))
+    _ = (write(ann, 1, "a_1 = 50%"), write(ann, 2, "ab1 = 500"), write(ann, 3, `\chi(Δ)`))
+
+    for text in ["a_1", "0%"] { expect found(ann, text) == [(1, 1)] }
+    for text in [`\`, `\CHI(`, "Δ"] { expect found(ann, text) == [(3, 1)] }
+    for text in ["δ", "a.1"] { expect found(ann, text) == [] }
+  })
+}
+
+test "a search is paged, and can be kept to a discriminant" {
+  with_server(() => {
+    ann = join("ann")
+    _ = (submit(ann, 1, 1, 6), submit(ann, 1, 0, 1), submit(ann, 2, 1, 3), submit(ann, 2, -1, 3))
+    for id in [1, 2, 4] { _ = write(ann, id, "checked") }
+
+    path = "/entries?text=checked&discriminant=-23&limit=1"
+    first = ann.get(path)
+    second = ann.get("{path}&after={first.text_at("next")}")
+    expect ids(first) == [1] and ids(second) == [4] and not second.body.contains("next")
+
+    whole = ann.get("/entries")
+    expect ids(whole) == [1, 2, 3, 4] and not whole.body.contains("matches")
+    expect ann.get("/entries?discriminant=&after=").body == whole.body
+    expect ids(ann.get("/entries?text=checked&discriminant=&after=")) == [1, 2, 4]
+  })
+}
+
+test "a search leaves out claims and drafts, and has 1 to 200 characters" {
+  with_server(() => {
+    ann = join("ann")
+    _ = (submit(ann, 1, 0, 1), make_claim(ann, 1, "genus", "principal"))
+    _ = ann.post("/drafts", `{"title":"The principal genus"}`)
+    expect ann.put("/drafts/1/citations/1", "").status() == 204
+    expect found(ann, "genus") == [] and found(ann, "principal") == []
+
+    for letter in ["a", "𝔽"] {
+      expect found(ann, letter.repeat(200)) == []
+      expect ann.get("/entries?text={letter.repeat(201).percent_encode()}").status() == 400
+    }
+
+    expect ann.get("/entries?text=").status() == 400
+  })
+}
+
+test "a search's spaces and accents have to match as they were sent" {
+  with_server(() => {
+    ann = join("ann")
+    _ = (submit(ann, 1, 0, 1), submit(ann, 1, 1, 1))
+    _ = (write(ann, 1, "Poincaré  sum"), write(ann, 2, "a+b"))
+
+    for text in [" ", "  ", " sum", "é"] { expect found(ann, text) == [(1, 1)] }
+    for text in ["sum ", "é sum", "\u{a0}", "e\u{301}", "É", "\u{0}", "sum\u{0}"] {
+      expect found(ann, text) == []
+    }
+
+    expect found(ann, "+") == [(2, 1)] and ids(ann.get("/entries?text=+")) == [1]
+  })
+}
+
+test "only its author finds a private note, and not once it's withdrawn" {
+  with_server(() => {
+    (ann, bob) = (join("ann"), join("bob"))
+    _ = (submit(ann, 1, 0, 1), submit(ann, 1, 1, 1))
+    _ = (write(ann, 1, "A hunch"), write(ann, 1, "A hunch", "private"))
+    _ = write(ann, 2, "A hunch", "private")
+
+    expect found(ann, "hunch") == [(1, 2), (2, 1)]
+    for other in [bob, join("ed", "editor"), admin()] { expect found(other, "hunch") == [(1, 1)] }
+
+    _ = withdraw(ann, 2)
+    expect found(ann, "hunch") == [(1, 2)]
+  })
+}
