@@ -25,6 +25,7 @@ fn contribute(member: TestClient, name: Str) -> Ids {
     _ = member.post("/submissions/{id}/notes", note.finish())
   }
 
+  _ = member.get("/entries?text=note")
   title = json.object().put("title", "By {name}").finish()
   draft = member.post("/drafts", title).int_at("id")
   _ = member.put("/drafts/{draft}/citations/{id}", "")

@@ -4,7 +4,7 @@ import json
 import keys
 import server/scenarios { Reply, TestClient }
 import ./scenes {
-  column, ids, join, make_claim, rule, server_keys, standings, submit, with_server, withdraw,
+  column, found, ids, join, make_claim, rule, server_keys, standings, submit, with_server, withdraw,
 }
 
 with scenarios, Keys, keys.KeyChecks = server_keys()
@@ -132,7 +132,8 @@ fn Model.run(edit self, step: Step) {
 fn Model.attach(edit self, version: Int, content: Content) {
   Version { id, author, is_live, .. } = @versions[version]
   reply = @send(author, 403, client => match content {
-    :example => client.post("/submissions/{id}/examples", `{"point":{"x":1,"y":2}}`)
+    :example =>
+      client.post("/submissions/{id}/examples", `{"point":{"x":1,"y":2},"comment":"A try"}`)
     :note(is_private) => {
       body = json.object().put("visibility", if is_private { "private" } else { "group" })
       client.post("/submissions/{id}/notes", body.put("text", "A thought").finish())
@@ -201,6 +202,10 @@ fn Model.unshelve(edit self, at: Int, slot: Slot) {
 
 fn Model.live_parts(self, entry: EntryId) -> List<Part> {
   @parts.filter(one => @versions[one.version].is_live and @versions[one.version].entry == entry)
+}
+
+fn Model.is_shown(self, one: Part, reader: Author) -> Bool {
+  one.content != :note(true) or @versions[one.version].author == reader
 }
 
 fn Model.live_claims(self, entry: EntryId) -> List<Held> {
@@ -276,11 +281,7 @@ fn Model.compare_entry(self, entry: EntryId, reader: Author) {
             .map(shelf => shelf.id)
       }
       else => {
-        seen = @live_parts(entry).filter(one => {
-          one.list() == list
-            and (one.content != :note(true) or @versions[one.version].author == reader)
-        })
-
+        seen = @live_parts(entry).filter(one => one.list() == list and @is_shown(one, reader))
         expect column(page, "id").sorted() == seen.map(one => one.id).sorted()
       }
     }
@@ -294,9 +295,22 @@ fn Model.compare_entry(self, entry: EntryId, reader: Author) {
   }
 }
 
+// Every note says "A thought", and every comment "A try".
+fn Model.compare_search(self, reader: Author, text: Str, lists: [Str]) {
+  counts = [1, 2].map(entry => {
+    (entry, @live_parts(entry).count(one => lists.has(one.list()) and @is_shown(one, reader)))
+  })
+
+  expect found(@members[Int(reader)], text) == counts.filter(((_, count)) => count > 0)
+}
+
 fn Model.compare(self) {
   for reader in Author.all {
     for entry in 1..=2 { @compare_entry(entry, reader) }
+
+    @compare_search(reader, "thought", ["notes"])
+    @compare_search(reader, "try", ["examples"])
+    @compare_search(reader, "a t", ["notes", "examples"])
 
     client = @members[Int(reader)]
     notes =

@@ -115,6 +115,18 @@ test "nobody can tell that a private note exists, before or after a withdrawal" 
     for outsider in outsiders { _ = outsider.delete("/notes/{secret.text_at("id")}") }
     worlds.also_get([
       "/entries/1/notes?limit=1", "/entries/1/notes?limit=2", "/entries/1/notes?limit=3",
+      "/entries?text=hunch", "/entries?text=h",
     ])
+  })
+}
+
+test "a search's page doesn't give away a private note on a later entry" {
+  with_server(() => {
+    (ann, bo) = (join("ann"), join("bo"))
+    _ = (submit(ann, 1, 0, 1), submit(ann, 1, 0, 2), write(ann, 1, "group", "A hunch"))
+    before = bo.get("/entries?text=hunch&limit=1")
+    _ = write(ann, 2, "private", "A hunch")
+    expect bo.get("/entries?text=hunch&limit=1").body == before.body
+    expect ann.get("/entries?text=hunch&limit=1").body.contains("next")
   })
 }

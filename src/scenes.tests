@@ -68,6 +68,16 @@ pub fn column(page: Reply, field: Str) -> List<Text> {
   List.filled_by(page.int_at("items.size"), i => page.text_at("items.{i}.{field}"))
 }
 
+// Each entry that a search finds, with its `matches`.
+pub fn found(reader: TestClient, text: Str) -> List<(Int, Int)> {
+  page = reader.get("/entries?text={text.percent_encode()}")
+  expect page.status() == 200
+  List.filled_by(
+    page.int_at("items.size"),
+    i => (page.int_at("items.{i}.id"), page.int_at("items.{i}.matches")),
+  )
+}
+
 // The standing of each of an entry's claims, oldest first.
 pub fn standings(reader: TestClient, entry_id: Int) -> List<Text> {
   column(reader.get("/entries/{entry_id}/claims"), "standing")

@@ -1,7 +1,7 @@
 import json
 import keys
 import server/scenarios { Reply, TestClient }
-import ./scenes { admin, ids, join, make_claim, server_keys, submit, with_server, withdraw }
+import ./scenes { admin, found, ids, join, make_claim, server_keys, submit, with_server, withdraw }
 
 with scenarios, Keys, keys.KeyChecks = server_keys()
 
@@ -13,16 +13,6 @@ fn write(member: TestClient, submission_id: Int, text: Str, visibility: Str = "g
 fn add_comment(member: TestClient, submission_id: Int, text: Str) -> Reply {
   body = json.object().object("point", json.object().put("x", 1).put("y", 0)).put("comment", text)
   member.post("/submissions/{submission_id}/examples", body.finish())
-}
-
-// Each entry that's found, with its `matches`.
-fn found(reader: TestClient, text: Str) -> List<(Int, Int)> {
-  page = reader.get("/entries?text={text.percent_encode()}")
-  expect page.status() == 200
-  List.filled_by(
-    page.int_at("items.size"),
-    i => (page.int_at("items.{i}.id"), page.int_at("items.{i}.matches")),
-  )
 }
 
 test "a search finds text anywhere in a note, whatever its case" {
@@ -130,5 +120,61 @@ test "only its author finds a private note, and not once it's withdrawn" {
 
     _ = withdraw(ann, 2)
     expect found(ann, "hunch") == [(1, 2)]
+  })
+}
+
+// These mean something to LIKE, a regular expression, SQL or a URL, or are alike in another case.
+const letters: [Str] = [
+  "k",
+  "K",
+  "\u{212a}",
+  "δ",
+  "Δ",
+  " ",
+  "\n",
+  "%",
+  "_",
+  `\`,
+  ".",
+  "*",
+  "[",
+  `{`,
+  "'",
+  "&",
+  "+",
+]
+
+type Letter = Int where 0 <= it < letters.size
+type Word = List<Letter> where 1 <= it.size <= 5
+type Words = List<Word> where it.size <= 6
+
+fn spell(word: [Letter]) -> Text { word.map(at => letters[at]).join("") }
+
+fn has_text(remark: Str, text: Str) -> Bool {
+  remark.replace("K", "k").contains(text.replace("K", "k"))
+}
+
+test "a search agrees with a plain scan of what was written" (words: Words) {
+  set_time_limit(5m)
+  with_server(() => {
+    ann = join("ann")
+    _ = (submit(ann, 1, 0, 1), submit(ann, 1, 0, 2))
+
+    // The remarks go to the two entries in turn, as two notes and then two comments.
+    remarks = words.map(word => "({spell(word)})")
+    for i, remark in remarks {
+      id = 1 + i % 2
+      saved = if i % 4 < 2 { write(ann, id, remark) } else { add_comment(ann, id, remark) }
+      expect saved.status() == 201
+    }
+
+    for text in letters.map(letter => Text(letter)) + words.map(word => spell(word)) {
+      var counts = [(1, 0), (2, 0)]
+      for i, remark in remarks {
+        if has_text(remark, text) { counts[i % 2].1 += 1 }
+      }
+
+      expect found(ann, text) == counts.filter(((_, count)) => count > 0)
+    }
   })
 }
