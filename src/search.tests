@@ -1,6 +1,9 @@
 import json
 import keys
 import server/scenarios { Reply, TestClient }
+import server/test_db
+import ./database
+import ./main
 import ./scenes { admin, found, ids, join, make_claim, server_keys, submit, with_server, withdraw }
 
 with scenarios, Keys, keys.KeyChecks = server_keys()
@@ -176,5 +179,15 @@ test "a search agrees with a plain scan of what was written" (words: Words) {
 
       expect found(ann, text) == counts.filter(((_, count)) => count > 0)
     }
+  })
+}
+
+// The test database only knows the case of A to Z, but a real one may know Δ's, or make I into ı.
+test "a search is the same whatever the database's locale" {
+  in_turkish: Sql = "alter table note alter column text type text collate \"tr-x-icu\""
+  test_db.run(main.main, database.Migrations.steps, inserts: [in_turkish], () => {
+    ann = join("ann")
+    _ = (submit(ann, 1, 0, 1), write(ann, 1, "CHI(Δ)"))
+    expect found(ann, "chi(Δ)") == [(1, 1)] and found(ann, "δ") == []
   })
 }
