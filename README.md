@@ -51,7 +51,7 @@ All but `GET /healthz` need a bearer token. Bodies are JSON, and a field with `?
 | `POST /submissions/:id/claims` | `property`, `value` | |
 | `DELETE /examples/:id`, `/notes/:id`, `/claims/:id` | | Deletes your own |
 | `GET /notes` | | Lists your own |
-| `GET /entries` | | Takes `?discriminant=` |
+| `GET /entries` | | Takes `?discriminant=`, and `?text=` to search |
 | `GET /entries/:id` | | Shows the entry, its `order` and `inverse`, and the first page of each list below |
 | `GET /entries/:id/LIST` | | `versions`, `contributors`, `examples`, `notes`, `claims`, `rulings`, `drafts` or `collections` |
 | `GET /discriminants/:d` | | Gives its `class_number` and `structure`, and counts its classes in `total` and `missing` |
@@ -77,6 +77,21 @@ All but `GET /healthz` need a bearer token. Bodies are JSON, and a field with `?
 - A list has up to 100 `items`. If it has a `next`, pass that as `?after=`. It also takes `?limit=`.
 - A write that's repeated with the same `Idempotency-Key` header is done once, except for the two
   that make tokens.
+
+## Searching
+`GET /entries?text=genus` lists just the entries that have that text in a note or in an example's
+comment. Nothing else is searched. The list keeps its order and its paging, and can take
+`discriminant` too.
+
+- Each entry that's found has `matches`, the number of its notes and comments that contain the text,
+  over all of its versions. Each counts once, however often it has the text.
+- Your own private notes are searched, and nobody else's. What has been deleted, or is on a withdrawn
+  version, isn't found.
+- The text may be anywhere, even inside a word. The case of A to Z is ignored, and every other
+  character has to match exactly, spaces included. So "δ" doesn't find "Δ".
+- No character has a special meaning, but the text has to be encoded for a URL. Send `\chi` as
+  `%5Cchi`, and `+` as `%2B`, since a bare `+` is a space.
+- The text has 1 to 200 characters, or else gets 400.
 
 ## Discriminants and checked claims
 A discriminant is **in range** from -3 to -100,000,000. Larger forms can still be submitted. A form is
@@ -123,15 +138,20 @@ primitive if its coefficients have no common factor.
 Paging that list, reading the two forms from a request, and orders, inverses, class numbers and
 structures are only tested.
 
-**Proved,** of what the routes can reach, in src/submissions.stet, src/notes.stet and src/main.stet:
+**Proved,** of what the routes can reach, in src/submissions.stet, src/notes.stet, src/search.stet and
+src/main.stet:
 - Of the catalog's tables, a withdrawal only reaches submissions and entries. So it removes no
   citation or collected entry, and neither reads nor changes a note. It writes once, and only after
   finding that the submission is the caller's.
 - Only the handlers that add or delete them can write to drafts, collections and what they hold. Only
   those that submit and withdraw can write to submissions.
-- Notes are only reached by adding one, deleting one, listing your own and listing an entry's. None
-  of those returns another member's private note, whatever has been withdrawn. That holds because
-  each note is checked on every call, and one that fails the check gets a 500.
+- Notes are only reached by adding one, deleting one, listing your own, listing an entry's and
+  searching. None of the first four returns another member's private note, whatever has been
+  withdrawn. That holds because each note is checked on every call, and one that fails the check gets
+  a 500.
+- A search's statement reports who wrote the private notes that it counted for each entry. That's
+  checked on every call too, and a page that names anyone but the caller gets a 500. That the report
+  is complete is only tested.
 - Only the handler that makes a ruling can write to another member's claims, so a computed value
   can't mark one as overruled.
 
@@ -155,12 +175,14 @@ order or refusal gives a private note away, are only tested. Nothing checks how 
   primitive and in range. The database doesn't check that the value is right.
 
 **Only tested:** the rest of the routes and their SQL. That covers finding a form's entry, refusing
-oversized input, who may change what, what each list shows, how properties are compared and quoted,
-and conflicts and standings, including that a ruling displaces a computed value.
+oversized input, who may change what, what each list shows, what a search finds, how properties are
+compared and quoted, and conflicts and standings, including that a ruling displaces a computed value.
 - src/class_group.tests compares composition and orders with Dirichlet's method for small
   discriminants, and tries the group's laws and structure on generated ones of any size in range.
-- src/model.tests compares every list of an entry, a draft or a collection, and the conflicts, with a
-  plain model, after generated steps. Others try each change to a member's work first.
+- src/model.tests compares every list of an entry, a draft or a collection, the conflicts and
+  searches with a plain model, after generated steps. Others try each change to a member's work first.
+- src/search.tests compares searches with a plain scan, on generated texts of awkward characters. One
+  of its tests needs a Postgres that was built with ICU, as the usual packages are.
 - src/notes.tests checks that a member, an editor and the admin get the same replies, byte for byte,
   whether or not a private note exists, before and after a withdrawal. It doesn't have the admin sign
   in as the author.
@@ -171,3 +193,4 @@ and conflicts and standings, including that a ruling displaces a computed value.
   also checks that an upgrade takes the same spaces out of a property as the server does.
 - test/catalog.py runs the built server with eight members at once, and the largest inputs.
 - test/discriminants.py times it on a group of 20,630 classes, and with 5,000 checked claims.
+- test/search.py searches 2,000 entries that have the longest comments, while four members write.
