@@ -128,38 +128,43 @@ primitive if its coefficients have no common factor.
 - An example's value is exact, and its translation gives the same integer, without overflow.
   Different points stay different.
 
-**Proved,** in src/classes.stet and src/class_group.stet, for every discriminant in range:
-- Its list has all of its reduced forms and nothing else, by a and then b. Each of its forms reduces
-  to exactly one of those.
+**Proved,** of the arithmetic in src/classes.stet and src/class_group.stet, for every discriminant in
+range:
+- The list that's worked out for it has all of its reduced forms and nothing else, by a and then b.
+  Each of its forms reduces to exactly one of those.
 - Any two of its primitive classes compose without overflow, to a primitive reduced form of the same
-  discriminant. That's the reduction of a direct composite in Gauss's sense, and it's the same however
-  the two are written or ordered.
+  discriminant. That's their composition in Gauss's sense, and it's the same however the two are
+  written or ordered.
 
-Paging that list, reading the two forms from a request, and orders, inverses, class numbers and
-structures are only tested.
+Orders, inverses, class numbers and structures are only tested. So are the routes, which read the
+forms from a request, and merge the list with the catalog's entries, sort it and page it in SQL.
 
 **Proved,** of what the routes can reach, in src/submissions.stet, src/notes.stet, src/search.stet and
 src/main.stet:
-- Of the catalog's tables, a withdrawal only reaches submissions and entries. So it removes no
-  citation or collected entry, and neither reads nor changes a note. It writes once, and only after
-  finding that the submission is the caller's.
-- Only the handlers that add or delete them can write to drafts, collections and what they hold. Only
-  those that submit and withdraw can write to submissions.
-- Notes are only reached by adding one, deleting one, listing your own, listing an entry's and
-  searching. None of the first four returns another member's private note, whatever has been
-  withdrawn. That holds because each note is checked on every call, and one that fails the check gets
-  a 500.
-- A search's statement reports who wrote the private notes that it counted for each entry. That's
-  checked on every call too, and a page that names anyone but the caller gets a 500. That the report
-  is complete is only tested.
-- Only the handler that makes a ruling can write to another member's claims, so a computed value
-  can't mark one as overruled.
+- A withdrawal removes no citation or collected entry, and neither reads nor changes a note. It writes
+  once, and only after finding that the submission is the caller's.
+- Only the routes that add or delete them can change drafts, collections and what they hold. Only
+  submitting and withdrawing can change submissions.
+- Only a ruling can change another member's claims. That a computed value never overrules a claim
+  isn't proved, but the database only lets a ruling overrule one (see below).
+- The only ways to the saved notes are adding one, deleting one, listing your own, listing an entry's
+  and searching.
+- Adding or listing notes never shows you another member's private note, whatever has been withdrawn.
+  That's checked on every call, and a reply that would have one becomes a 500.
+- A search is checked on every call too, and becomes a 500 if its SQL reports that it counted another
+  member's private note. That the SQL reports every one is only tested, so it isn't proved that a
+  search keeps private notes hidden.
 
-These proofs know which functions are called, and not what their SQL does. They trust sign-in to
-name the caller, and each function in src/access.stet to give just the table and the rights that it
-does today. A new way to a table doesn't compile until it's listed in src/main.stet. That a
-withdrawal marks the right row, that a draft still shows a withdrawn citation, and that no count,
-order or refusal gives a private note away, are only tested. Nothing checks how long a reply takes.
+These proofs know which functions are called, and not what their SQL does. So these are only tested:
+that a withdrawal marks the right submission, that a draft still shows a withdrawn citation, and that
+no count, order or refusal gives a private note away. Nothing checks how long a reply takes.
+
+The proofs also trust three things:
+- Sign-in names the right caller.
+- Each function in src/access.stet gives just the table and the rights that it does today. A new way
+  to a table doesn't compile until it's listed in src/main.stet.
+- The server library repeats a reply only to the member who first got it. It saves the reply to a write
+  that has an `Idempotency-Key`, even a private note, and a repeat skips the check above.
 
 **Checked by the database at each commit,** whichever route or program writes (src/database.stet):
 - Each reduced form has at most one entry, a submission's substitution leads to its entry's form, and
