@@ -308,6 +308,61 @@ test "each saved claim gets its own entry's value, unless it has none or is an e
   })
 }
 
+// ## Claims that were left without the normal spelling
+
+// Starts the server on rows from the last release that left some. Its last step was
+// "claim_is_checked".
+fn after_respelling_upgrade(inserts: [Sql], scene: fn()) {
+  // That release had no way to save a claim on the class number without this.
+  computed: Sql = "insert into computed_value values (1, 'class number', '3')"
+  all: List<Sql> = [two_of_minus_23, computed] + inserts
+  test_db.run(main.main, Migrations.steps[..46], inserts: all, scene)
+}
+
+const two_of_minus_23: Sql = """
+  insert into entry (reduced_a, reduced_b, reduced_c) values (1, 1, 6);
+  insert into submission (entry_id, member_id, a, b, c, p, q, r, s)
+  values (1, 1, 1, 1, 6, 1, 0, 0, 1), (1, 1, 1, 1, 6, 1, 0, 0, 1)
+  """
+
+// A claim that's listed as it was written.
+fn saved_claim(submission_id: Int, property: Str, value: Str) -> Sql {
+  """
+    insert into claim (submission_id, property, written, value)
+    values ({submission_id}, {property}, {property}, {value})
+    """
+}
+
+fn expect_older_is_in_conflict() {
+  listed = admin().get("/entries/1/claims")
+  expect column(listed, "property") == ["class number", "class\u{2009}number", "class number"]
+  expect column(listed, "written") == ["class\u{a0}number", "class\u{2009}number", "class number"]
+  expect column(listed, "standing") == ["disputed", "undisputed", "disputed"]
+  expect listed.text_at("items.0.computed") == "3"
+
+  conflicts = admin().get("/conflicts")
+  expect conflicts.int_at("items.size") == 1 and conflicts.json_at("items.0.values") == `["2","3"]`
+}
+
+test "of two claims with different odd spaces, the older gets the normal spelling" {
+  claims: Sql = """
+    insert into claim (submission_id, property, value)
+    values (1, 'class\u{a0}number', '2'), (1, 'class\u{2009}number', '2'), (2, 'class number', '3')
+    """
+
+  after_upgrade([two_of_minus_23, claims], () => expect_older_is_in_conflict())
+}
+
+test "the older gets it even if an earlier upgrade passed both over" {
+  claims = [
+    saved_claim(1, "class\u{a0}number", "2"),
+    saved_claim(1, "class\u{2009}number", "2"),
+    saved_claim(2, "class number", "3"),
+  ]
+
+  after_respelling_upgrade(claims, () => expect_older_is_in_conflict())
+}
+
 // ## Any catalog that the first release saved
 
 const spelling_count = 4
