@@ -478,3 +478,58 @@ test "after an upgrade, a claim is accepted just if a current ruling has its wor
     }
   })
 }
+
+// Each list of one to three different items, in each order.
+fn arrangements(items: [Text]) -> List<List<Text>> {
+  var found = List<List<Text>>()
+  for a in items {
+    found.push([a])
+    for b in items.filter(item => item != a) {
+      found.push([a, b])
+      for c in items.filter(item => item != a and item != b) { found.push([a, b, c]) }
+    }
+  }
+
+  found
+}
+
+test "an upgrade gives exactly one of a submission's spellings the normal one, whichever it has" {
+  set_time_limit(5m)
+
+  // A space goes at the _, and an invisible character may go at the *.
+  (pattern, listed) = each(
+    ("class_num*ber", "class number"),
+    ("class*_*number", "class number"),
+    ("r_*(7)", "r(7)"),
+    ("r*_(7)", "r(7)"),
+  )
+
+  spellings = [" ", "\u{a0}", "\u{2009}"].flat_map(space => {
+    ["", "\u{ad}"].map(invisible => pattern.replace("_", space).replace("*", invisible))
+  })
+
+  // Each is the claims of one submission.
+  saved = arrangements(spellings)
+  ids = List.filled_by(saved.size, i => List.filled(saved[i].size, Int(i + 1))).flat_map(ids => ids)
+  properties = saved.flat_map(own => own)
+  rows: Sql = """
+    insert into submission (entry_id, member_id, a, b, c, p, q, r, s)
+    select 1, 1, 1, 0, 1, 1, 0, 0, 1 from generate_series(3, {saved.size}::int)
+    """
+
+  claims: Sql = """
+    insert into claim (submission_id, property, value)
+    select unnest({ids}::bigint[]), unnest({properties}::text[]), '1'
+    """
+
+  after_upgrade([two_submissions, rows, claims], () => {
+    upgraded =
+      test_db.rows("select submission_id, property from claim order by id").chunks_by(row => row[0])
+    expect upgraded.size == saved.size
+    for i, own in upgraded {
+      expect own.size == saved[i].size
+      expect (saved[i], own.count(row => row[1] == listed)) == (saved[i], 1)
+      if saved[i].find(listed) is some(at) { expect own[at][1] == listed }
+    }
+  })
+}
