@@ -16,7 +16,8 @@ None.
    punctuation never hide a conflict, except for the saved extra claims below.
 7. Nobody changes or withdraws another member's work.
 8. A new claim always shows its property as its author wrote it, whatever is claimed or ruled later.
-9. An upgrade loses no claim or ruling, and every conflict that it leaves can be settled.
+9. An upgrade loses no claim or ruling, and gives the normal spelling to exactly one of a submission's
+   claims on each visible property. Every conflict that it leaves can be settled.
 10. Every form of a discriminant in range, which is from -3 to -100,000,000, reduces to exactly one
     form in that discriminant's list, and the list has nothing else.
 11. Composition is exact. It gives a primitive reduced form of the same discriminant, and the same one
@@ -69,7 +70,8 @@ None.
   the extra claims keep their spellings, as properties of their own that can be ruled on as listed.
   The normal spelling goes to the claim that has it, or else the oldest, with earlier extras last.
 - Where an upgrade brings spellings together, the latest ruling stands, and an overruled claim that
-  it accepts is restored. A ruling on a claim that was already an extra one stays with that claim.
+  it accepts is restored. A ruling on a claim that was already an extra one stays with that claim. It
+  only gets the normal spelling if all of its entry's claims in its own spelling do, and there's one.
 - A claim from a release that had no `written` has there the spelling under which it was last listed.
 - A claim's `standing` is `undisputed`, `disputed`, `accepted` or `overruled`.
 - A ruling is about one property of one entry. It overrules only the claims that are there at the

@@ -412,5 +412,71 @@ pub Migrations is db.Schema {
             where computed_value.entry_id = entry.id and computed_value.property = new.property))
         """,
     ),
+
+    // Two rules are lifted to give each saved property the spelling that a new one would get. One
+    // with nothing visible stays as it is.
+    // - Of a submission's claims on a property, exactly one gets that spelling. It's the one that
+    //   has it, or else the oldest.
+    // - A ruling on an extra claim only moves if that claim does, and leaves none in its spelling.
+    // - Where current rulings meet, the latest stands, and restores the claims that it accepts.
+    db_rules.drop("claim_words_are_final"),
+    db_rules.drop("ruling_words_are_final"),
+    db.step(
+      "respell_properties",
+      """
+        create function respaced(text) returns text language sql immutable return regexp_replace(
+          $1, '[ \\v\\u0085\\u00a0\\u1680\\u2000-\\u200a\\u2028\\u2029\\u202f\\u205f\\u3000]+', ' ', 'g');
+        create function normal_spelling(text) returns text language sql immutable return coalesce(
+          nullif(normalize(regexp_replace(normalize(btrim(respaced(regexp_replace($1,
+            '[\\u00ad\\u034f\\u061c\\u115f\\u1160\\u17b4\\u17b5\\u180b-\\u180f\\u200b-\\u200f'
+            || '\\u202a-\\u202e\\u2060-\\u206f\\u3164\\ufe00-\\ufe0f\\ufeff\\uffa0\\ufff0-\\ufff8'
+            || '\\U0001bca0-\\U0001bca3\\U0001d173-\\U0001d17a\\U000e0000-\\U000e0fff]', '', 'g')))),
+            ' ?([!-/:-@[-`\{-~]) ?', '\\1', 'g')), ''),
+          $1);
+
+        create temporary table saved_claim on commit drop as
+          select claim.id, entry_id, submission_id, property, normal_spelling(property) as normal
+          from claim join submission on submission.id = claim.submission_id;
+        create temporary table chosen on commit drop as
+          select distinct on (submission_id, normal) id, normal from saved_claim
+          order by submission_id, normal, property <> normal, id;
+        update claim set property = normal from chosen
+          where chosen.id = claim.id and property <> normal;
+
+        create temporary table respelled on commit drop as
+          select id, entry_id,
+            case when is_vacated then normal_spelling(property) else property end as property
+          from ruling left join (
+            select entry_id, property, bool_and(chosen.id is not null) as is_vacated
+            from saved_claim left join chosen using (id) group by entry_id, property
+          ) spelling using (entry_id, property);
+        update ruling set property = respelled.property, is_current = false
+          from (
+            select *, max(id) over (partition by entry_id, property) as latest from respelled
+          ) respelled
+          where respelled.id = ruling.id and is_current and ruling.id <> latest;
+        update ruling set property = respelled.property from respelled
+          where respelled.id = ruling.id and respelled.property <> ruling.property;
+
+        update claim set is_overruled = false where is_overruled and exists (
+          select 1 from submission join ruling on ruling.entry_id = submission.entry_id
+          where submission.id = claim.submission_id and ruling.is_current
+          and ruling.property = claim.property and ruling.accepted = claim.value);
+        drop function normal_spelling, respaced
+        """,
+    ),
+    db_rules.on_update(
+      "claim_words_are_fixed",
+      "claim",
+      "(new.submission_id, new.property, new.value) = (old.submission_id, old.property, old.value)",
+    ),
+    db_rules.on_update(
+      "ruling_words_are_fixed",
+      "ruling",
+      """
+        (new.entry_id, new.editor_id, new.property, new.accepted, new.rejected, new.reason)
+          = (old.entry_id, old.editor_id, old.property, old.accepted, old.rejected, old.reason)
+        """,
+    ),
   ]
 }

@@ -333,6 +333,13 @@ fn saved_claim(submission_id: Int, property: Str, value: Str) -> Sql {
     """
 }
 
+fn saved_ruling(property: Str, accepted: Str, rejected: List<Text> = []) -> Sql {
+  """
+    insert into ruling (entry_id, editor_id, property, accepted, rejected, reason)
+    values (1, 1, {property}, {accepted}, {rejected}::text[], 'Checked by hand.')
+    """
+}
+
 fn expect_older_is_in_conflict() {
   listed = admin().get("/entries/1/claims")
   expect column(listed, "property") == ["class number", "class\u{2009}number", "class number"]
@@ -361,6 +368,44 @@ test "the older gets it even if an earlier upgrade passed both over" {
   ]
 
   after_respelling_upgrade(claims, () => expect_older_is_in_conflict())
+}
+
+test "a ruling follows the claim that gets the normal spelling, and an extra one keeps its own" {
+  saved = [
+    saved_claim(1, "class\u{a0}number", "2"),
+    saved_claim(1, "class\u{2009}number", "4"),
+    saved_claim(2, "class number", "2"),
+    saved_ruling("class number", "3", ["2"]),
+    "update claim set is_overruled = true where id = 3",
+    saved_ruling("class\u{a0}number", "2"),
+    saved_ruling("class\u{2009}number", "4"),
+  ]
+
+  after_respelling_upgrade(saved, () => {
+    rulings = admin().get("/entries/1/rulings")
+    expect column(rulings, "property") == ["class number", "class number", "class\u{2009}number"]
+    expect column(rulings, "is_current") == ["false", "true", "true"]
+    expect standings(admin(), 1) == ["accepted", "accepted", "accepted"]
+  })
+}
+
+test "a ruling on an extra claim doesn't replace the main one, even if that claim was deleted" {
+  var saved: List<Sql> = [
+    saved_claim(1, "class number", "3"),
+    saved_ruling("class number", "3"),
+    saved_ruling("class\u{a0}number", "2"),
+  ]
+
+  if each(true, false) {
+    // The second has no other spelling on its submission, so it's no longer an extra one.
+    for id in 1..=2 { saved.push(saved_claim(id, "class\u{a0}number", "2")) }
+  }
+
+  after_respelling_upgrade(saved, () => {
+    expect test_db.rows("select property from ruling where is_current order by id")
+      == [["class number"], ["class\u{a0}number"]]
+    expect standings(admin(), 1)[0] == "accepted"
+  })
 }
 
 // ## Any catalog that the first release saved

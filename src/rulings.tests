@@ -198,7 +198,7 @@ test "the database refuses to overrule or restore a claim without a ruling on it
       expect breaks("claim_follows_its_ruling", flip)
     }
 
-    expect breaks("claim_words_are_final", "update claim set value = '1' where id = 2")
+    expect breaks("claim_words_are_fixed", "update claim set value = '1' where id = 2")
     expect breaks("claim_stays_as_written", "update claim set written = 'Order' where id = 2")
     expect breaks(
       "claim_starts_standing",
@@ -219,7 +219,7 @@ test "the database refuses a member's ruling, and keeps an editor's until it's r
       "ruling_stands_until_replaced",
       "update ruling set is_current = false where id = 1",
     )
-    expect breaks("ruling_words_are_final", "update ruling set accepted = '2'")
+    expect breaks("ruling_words_are_fixed", "update ruling set accepted = '2'")
     expect breaks("ruling_is_kept", "delete from ruling")
     expect breaks("role_is_fixed", "update member set role = 'editor' where id = 2")
     expect breaks(
