@@ -247,3 +247,41 @@ test "a property is listed with its spaces beside any other character" {
 // Unicode takes a Greek question mark for ";", and "=" with a combining slash for "≠".
 expect normal_property("a \u{37e} b") == "a;b"
 expect normal_property("a= \u{338}b") == "a≠b"
+
+test "a control character that's pasted from a paper doesn't hide a conflict" {
+  with_server(() => {
+    (ann, bob, ed) = (join("ann"), join("bob"), join("ed", "editor"))
+    _ = (submit(ann, 1, 1, 6), submit(bob, 1, 1, 6), make_claim(ann, 1, "class number", "3"))
+    made = make_claim(bob, 2, "class num\u{2}ber", "2")
+    expect made.status() == 201 and made.text_at("property") == "class number"
+    expect made.text_at("written") == "class num\u{2}ber" and made.text_at("computed") == "3"
+    expect standings(ann, 1) == ["disputed", "disputed"]
+    conflicts = ed.get("/conflicts")
+    expect conflicts.int_at("items.size") == 1
+      and conflicts.json_at("items.0.values") == `["2","3"]`
+    expect make_claim(bob, 2, "class number", "2").status() == 409
+
+    expect rule(ed, 1, "class\x00 number", "3", ["2"]).status() == 400
+    expect rule(ed, 1, "class\u{7f} number", "3", ["2"]).status() == 201
+    expect ed.get("/conflicts").json_at("items") == "[]"
+  })
+}
+
+test "a control character is nothing to see in a property, but counts in a value" {
+  with_server(() => {
+    ann = join("ann")
+    _ = submit(ann, 1, 1, 6)
+    for typed in ["\u{2}", "\u{7f} \u{9d}"] {
+      refused = make_claim(ann, 1, typed, "1")
+      expect refused.status() == 400 and refused.contains(`"field":"property"`)
+    }
+
+    expect make_claim(ann, 1, "gen\x00us", "1").status() == 400
+    expect make_claim(ann, 1, "gen\u{1f}us", "1").text_at("property") == "genus"
+    expect make_claim(ann, 1, "r \u{80} (7)", "1").text_at("property") == "r(7)"
+
+    made = make_claim(ann, 1, "class\tnumber", "3\u{2}")
+    expect made.text_at("property") == "class number" and made.text_at("value") == "3\u{2}"
+    expect made.text_at("standing") == "disputed"
+  })
+}

@@ -408,6 +408,27 @@ test "a ruling on an extra claim doesn't replace the main one, even if that clai
   })
 }
 
+test "saved claims that a control character kept apart are in conflict" {
+  written: List<Text> = ["class number", "class num\u{2}ber", "class\u{1} number", "\u{2}"]
+  claims = [
+    saved_claim(1, written[0], "3"),
+    saved_claim(2, written[1], "2"),
+    saved_claim(2, written[2], "4"),
+    saved_claim(2, written[3], "1"),
+  ]
+
+  after_respelling_upgrade(claims, () => {
+    listed = admin().get("/entries/1/claims")
+    expect column(listed, "property") == ["class number", "class number", written[2], written[3]]
+    expect column(listed, "standing") == ["disputed", "disputed", "undisputed", "undisputed"]
+    expect column(listed, "written") == written and listed.text_at("items.1.computed") == "3"
+
+    conflicts = admin().get("/conflicts")
+    expect conflicts.int_at("items.size") == 1
+      and conflicts.json_at("items.0.values") == `["2","3"]`
+  })
+}
+
 // ## Any catalog that the first release saved
 
 const spelling_count = 4
