@@ -3,7 +3,8 @@ import keys
 import tasks
 import server/scenarios { TestClient }
 import ./scenes {
-  column, invisibles, join, make_claim, rule, server_keys, standings, submit, with_server, withdraw,
+  characters, column, invisible_ranges, invisibles, join, make_claim, rule, server_keys, standings,
+  submit, with_server, withdraw,
 }
 
 with scenarios, Keys, keys.KeyChecks = server_keys()
@@ -55,6 +56,16 @@ test "no invisible character changes a property, wherever it is" (typed: Line, p
     var pasted: Text = typed
     pasted.insert(chars[..at].sum(c => c.utf8_size()), "{invisible}")
     expect normal_property(pasted) == normal_property(typed)
+  }
+}
+
+test "of all characters, just the invisible ones are left out of a property" {
+  set_time_limit(2m)
+  invisible = Set.of(invisible_ranges().flat_map(range => range))
+  for c in characters(0, 0x10_ffff) {
+    expect (c, normal_property("x{c}x") == "xx") == (c, invisible.has(c))
+    expect (c, normal_property("x{c}x") == "x x") == (c, c.is_space())
+    expect (c, TypedProperty.of("{c}") is none) == (c, invisible.has(c) or c.is_space())
   }
 }
 

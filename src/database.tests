@@ -7,7 +7,9 @@ import server/scenarios { kill, start }
 import server/test_db
 import ./claims { normal_property }
 import ./main
-import ./scenes { admin, column, invisibles, rule, server_keys, standings }
+import ./scenes {
+  admin, characters, column, invisible_ranges, invisibles, rule, server_keys, standings,
+}
 
 with scenarios, Keys, keys.KeyChecks = server_keys()
 
@@ -429,6 +431,57 @@ test "saved claims that a control character kept apart are in conflict" {
   })
 }
 
+// Each is saved as a property of its own, so none has to stay as an extra one.
+fn expect_given_normal_spelling(typed: [Text]) {
+  saved = List.filled_by(typed.size, i => unicode.name_key("{i}x{typed[i]}"))
+  rows: Sql = """
+    insert into claim (submission_id, property, written, value)
+    select 1, property, property, property from unnest({saved}::text[]) property
+    """
+
+  after_respelling_upgrade([rows], () => {
+    upgraded = test_db.rows("select property, written, value from claim order by id")
+    expect upgraded.size == saved.size
+    for i, words in saved {
+      expect upgraded[i] == [some(normal_property(words)), some(words), some(words)]
+    }
+  })
+}
+
+test "a saved property loses the same characters as a new one" {
+  set_time_limit(2m)
+  near_ranges = invisible_ranges().flat_map(range => {
+    characters(max(Int(range[0]) - 1, 1), Int(range[range.size - 1]) + 1)
+  })
+
+  // The first release split properties at ASCII's other spaces, so none was ever saved.
+  saveable = near_ranges.filter(c => not "\t\n\u{c}\r".chars.has(c))
+  expect_given_normal_spelling(saveable.map(c => "{c}x"))
+}
+
+const odd_pieces: [Str] = [
+  " ",
+  "\u{a0}",
+  "\u{ad}",
+  "\u{2}",
+  "\u{9d}",
+  "e",
+  "(",
+  "=",
+  "\u{338}",
+  "\u{301}",
+  "\u{37e}",
+]
+
+type OddPiece = Int where 0 <= it < odd_pieces.size
+
+test "any mix of spaces, invisible characters and marks is respelled as a new property is" (
+  drawn: [[OddPiece; 8]; 20],
+) {
+  set_time_limit(5m)
+  expect_given_normal_spelling(drawn.map(one => one.map(piece => odd_pieces[piece]).join("")))
+}
+
 // ## Any catalog that the first release saved
 
 const spelling_count = 4
@@ -571,7 +624,7 @@ test "an upgrade gives exactly one of a submission's spellings the normal one, w
   )
 
   spellings = [" ", "\u{a0}", "\u{2009}"].flat_map(space => {
-    ["", "\u{ad}"].map(invisible => pattern.replace("_", space).replace("*", invisible))
+    ["", "\u{ad}", "\u{2}"].map(invisible => pattern.replace("_", space).replace("*", invisible))
   })
 
   // Each is the claims of one submission.

@@ -54,10 +54,25 @@ pub fn rule(
   editor.post("/entries/{entry_id}/rulings", body.put("reason", "Checked by hand.").finish())
 }
 
-// The first and the last of each range of characters that Unicode says are invisible.
+// The characters that README.md calls invisible, in ranges, by Unicode's own tables.
+pub fn invisible_ranges() -> List<List<Char>> {
+  controls = unicode_ranges("Control").flat_map(range => range)
+  unicode_ranges("Default_Ignorable_Code_Point")
+    + [controls.filter(c => Int(c) != 0 and not c.is_space())]
+}
+
+fn unicode_ranges(property: Str) -> List<List<Char>> {
+  ends = unicode.property_ranges(property) else panic("it's in Unicode")
+  List.filled_by(ends.size / 2, i => characters(ends[2 * i], ends[2 * i + 1]))
+}
+
+pub fn characters(first: Int, last: Int) -> List<Char> {
+  List.filled_by(last - first + 1, i => first + i).filter_map(code => Char.of(u32(code)))
+}
+
+// The first and the last of each of those ranges.
 pub fn invisibles() -> Text {
-  ends = unicode.property_ranges("Default_Ignorable_Code_Point") else panic("it's in Unicode")
-  ends.filter_map(code => Char.of(u32(code))).map(c => "{c}").join("")
+  invisible_ranges().map(range => "{range[0]}{range[range.size - 1]}").join("")
 }
 
 pub fn ids(page: Reply) -> List<Int> {
