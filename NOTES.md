@@ -13,7 +13,8 @@ None.
 5. Nobody but its author is shown a private note, or finds or counts one by a search, before or after
    a withdrawal. Only replies have to hide one, and not how long they take.
 6. Claims that conflict wait for an editor, and only an editor can overrule one. Spaces next to
-   punctuation never hide a conflict, except for the saved extra claims below.
+   punctuation, and the characters that README.md calls invisible, never hide a conflict, except for
+   the saved extra claims below.
 7. Nobody changes or withdraws another member's work.
 8. A new claim always shows its property as its author wrote it, whatever is claimed or ruled later.
 9. An upgrade loses no claim or ruling, and gives the normal spelling to exactly one of a submission's
@@ -69,6 +70,10 @@ None.
 - A submission has one claim on a property. If an earlier release let it spell one in several ways,
   the extra claims keep their spellings, as properties of their own that can be ruled on as listed.
   The normal spelling goes to the claim that has it, or else the oldest, with earlier extras last.
+  Two or more that were all left with odd spaces, such as no-break ones, don't count as earlier extras.
+- An upgrade goes by a property as it was listed, and not by `written`. A saved property with nothing
+  visible keeps its spelling, though from the first releases, one that mixes control characters with
+  other invisible ones keeps just the former.
 - Where an upgrade brings spellings together, the latest ruling stands, and an overruled claim that
   it accepts is restored. A ruling on a claim that was already an extra one stays with that claim. It
   only gets the normal spelling if all of its entry's claims in its own spelling do, and there's one.

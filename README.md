@@ -115,6 +115,11 @@ primitive if its coefficients have no common factor.
 - **Spell out the names of quantities that differ only in case.** Properties are compared without
   case, so "h(D)" and "H(D)" are one. Their claims can conflict, and a submission can't have both.
   Write "class number" and "Hurwitz class number".
+- **Invisible characters in a property are ignored,** so one that you paste can't hide a conflict.
+  They're the control characters U+0001 to U+001F and U+007F to U+009F, and those that Unicode calls
+  Default_Ignorable_Code_Point, such as a soft hyphen, a zero-width space or a direction mark. But
+  U+0009 to U+000D and U+0085, such as a tab, count as spaces. A property with nothing visible gets
+  400, and so does one with a NUL. Values and `written` keep their invisible characters.
 - **Different names for one quantity never conflict,** so use the name that the entry already has.
   Spaces next to ASCII punctuation are ignored, which makes "r (7)" the same as "r(7)". But nothing
   tells the catalog that "h(D)" is the "class number", so a claim on "h(D)" isn't checked.

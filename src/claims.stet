@@ -44,9 +44,15 @@ fn without_spaces_by_punctuation(text: Str) -> Text {
   unicode.nfc(joined)  // A space may have kept "=" from a combining slash, with which it's "≠".
 }
 
+// Control characters count, apart from those that are spaces, and NUL, which is refused.
+fn is_invisible(c: Char) -> Bool {
+  is_control = Int(c) is 0x01..=0x1f | 0x7f..=0x9f
+  (is_control and not c.is_space()) or unicode.is_default_ignorable(c)
+}
+
 // Pasted text can have invisible characters, such as soft hyphens, which mustn't hide a conflict.
 pub fn normal_property(typed: Str) -> Text {
-  visible = unicode.split_where(typed, c => unicode.is_default_ignorable(c)).join("")
+  visible = unicode.split_where(typed, c => is_invisible(c)).join("")
   without_spaces_by_punctuation(unicode.name_key(visible))
 }
 

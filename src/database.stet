@@ -413,10 +413,12 @@ pub Migrations is db.Schema {
         """,
     ),
 
-    // Two rules are lifted to give each saved property the spelling that a new one would get. One
-    // with nothing visible stays as it is.
+    // Two rules are lifted to give each saved property the spelling that a new one would get, which
+    // now has no control characters. One with nothing visible stays as it is. A claim was an extra
+    // one if it didn't have its `old_normal` spelling, in which those still counted.
     // - Of a submission's claims on a property, exactly one gets that spelling. It's the one that
-    //   has it, or else the oldest.
+    //   has it, or else the oldest, with extras coming last. But "collapse_unicode_spaces" passed
+    //   over claims that all had odd spaces, and those don't lose their place.
     // - A ruling on an extra claim only moves if that claim does, and leaves none in its spelling.
     // - Where current rulings meet, the latest stands, and restores the claims that it accepts.
     db_rules.drop("claim_words_are_final"),
@@ -426,26 +428,37 @@ pub Migrations is db.Schema {
       """
         create function respaced(text) returns text language sql immutable return regexp_replace(
           $1, '[ \\v\\u0085\\u00a0\\u1680\\u2000-\\u200a\\u2028\\u2029\\u202f\\u205f\\u3000]+', ' ', 'g');
-        create function normal_spelling(text) returns text language sql immutable return coalesce(
-          nullif(normalize(regexp_replace(normalize(btrim(respaced(regexp_replace($1,
-            '[\\u00ad\\u034f\\u061c\\u115f\\u1160\\u17b4\\u17b5\\u180b-\\u180f\\u200b-\\u200f'
-            || '\\u202a-\\u202e\\u2060-\\u206f\\u3164\\ufe00-\\ufe0f\\ufeff\\uffa0\\ufff0-\\ufff8'
-            || '\\U0001bca0-\\U0001bca3\\U0001d173-\\U0001d17a\\U000e0000-\\U000e0fff]', '', 'g')))),
-            ' ?([!-/:-@[-`\{-~]) ?', '\\1', 'g')), ''),
-          $1);
+        create function spelled(property text, ignored text) returns text language sql immutable
+          return coalesce(
+            nullif(normalize(regexp_replace(normalize(btrim(respaced(regexp_replace(property,
+              '[\\u00ad\\u034f\\u061c\\u115f\\u1160\\u17b4\\u17b5\\u180b-\\u180f\\u200b-\\u200f'
+              || '\\u202a-\\u202e\\u2060-\\u206f\\u3164\\ufe00-\\ufe0f\\ufeff\\uffa0\\ufff0-\\ufff8'
+              || '\\U0001bca0-\\U0001bca3\\U0001d173-\\U0001d17a\\U000e0000-\\U000e0fff'
+              || ignored || ']', '', 'g')))),
+              ' ?([!-/:-@[-`\{-~]) ?', '\\1', 'g')), ''),
+            property);
+        create function old_normal(text) returns text language sql immutable return spelled($1, '');
+        create function new_normal(text) returns text language sql immutable return spelled(
+          $1, '\\u0001-\\u0008\\u000e-\\u001f\\u007f-\\u0084\\u0086-\\u009f');
 
         create temporary table saved_claim on commit drop as
-          select claim.id, entry_id, submission_id, property, normal_spelling(property) as normal
+          select claim.id, entry_id, submission_id, property,
+            old_normal(property) as was_normal, new_normal(property) as normal
           from claim join submission on submission.id = claim.submission_id;
         create temporary table chosen on commit drop as
-          select distinct on (submission_id, normal) id, normal from saved_claim
-          order by submission_id, normal, property <> normal, id;
+          select distinct on (submission_id, normal) id, normal from (
+            select *, bool_and(property <> respaced(property)) over twins and count(*) over twins > 1
+              as was_passed_over
+            from saved_claim window twins as (partition by submission_id, was_normal)) saved_claim
+          order by submission_id, normal,
+            property <> normal, property <> was_normal and not was_passed_over, id;
         update claim set property = normal from chosen
           where chosen.id = claim.id and property <> normal;
 
         create temporary table respelled on commit drop as
           select id, entry_id,
-            case when is_vacated then normal_spelling(property) else property end as property
+            case when property = old_normal(property) or is_vacated
+            then new_normal(property) else property end as property
           from ruling left join (
             select entry_id, property, bool_and(chosen.id is not null) as is_vacated
             from saved_claim left join chosen using (id) group by entry_id, property
@@ -462,7 +475,7 @@ pub Migrations is db.Schema {
           select 1 from submission join ruling on ruling.entry_id = submission.entry_id
           where submission.id = claim.submission_id and ruling.is_current
           and ruling.property = claim.property and ruling.accepted = claim.value);
-        drop function normal_spelling, respaced
+        drop function new_normal, old_normal, spelled, respaced
         """,
     ),
     db_rules.on_update(

@@ -73,14 +73,17 @@ test "a property that was saved with invisible characters meets one without them
     ("période", "pe\u{ad}\u{301}riode"),
   )
 
+  // Until there was an upgrade for control characters, they were what was visible in a mix of both.
+  (controls, others) = ("\u{1}\u{9f}", invisibles().replace("\u{1}\u{9f}", ""))
   claims: Sql = """
     insert into claim (submission_id, property, value)
-    values (1, {plain}, '1'), (2, {pasted}, '2'), (2, {invisibles()}, '3')
+    values (1, {plain}, '1'), (2, {pasted}, '2'), (2, {others}, '3'), (2, {controls}, '3'),
+      (1, {invisibles()}, '3')
     """
 
   after_upgrade([two_submissions, claims], () => {
     expect admin().get("/conflicts").text_at("items.0.property") == plain
-    expect admin().get("/entries/1/claims").text_at("items.2.property") == invisibles()
+    expect column(admin().get("/entries/1/claims"), "property")[2..] == [others, controls, controls]
   })
 }
 
@@ -428,6 +431,54 @@ test "saved claims that a control character kept apart are in conflict" {
     conflicts = admin().get("/conflicts")
     expect conflicts.int_at("items.size") == 1
       and conflicts.json_at("items.0.values") == `["2","3"]`
+  })
+}
+
+test "a saved property with nothing visible keeps its spelling, and can be ruled on" {
+  blank = each(invisibles(), "\u{2} \u{3}", "\u{2}\u{a0}\u{ad}")
+  after_respelling_upgrade([saved_claim(1, blank, "1"), saved_claim(2, blank, "2")], () => {
+    expect column(admin().get("/conflicts"), "property") == [blank]
+    expect rule(admin(), 1, blank, "1", ["2"]).text_at("property") == blank
+    expect standings(admin(), 1) == ["accepted", "overruled"]
+  })
+}
+
+test "of saved rulings that a control character kept apart, the later stands, and restores" {
+  saved: List<Sql> = [
+    saved_claim(1, "genus", "1"),
+    saved_claim(1, "gen\u{1f}us", "2"),
+    saved_claim(2, "genus", "2"),
+    saved_ruling("genus", "1", ["2"]),
+    "update claim set is_overruled = true where id = 3",
+    saved_ruling("gen\u{1f}us", "2"),
+    saved_ruling("\u{2}", "2"),
+  ]
+
+  after_respelling_upgrade(saved, () => {
+    rulings = admin().get("/entries/1/rulings")
+    expect column(rulings, "property") == ["genus", "genus", "\u{2}"]
+    expect column(rulings, "is_current") == ["false", "true", "true"]
+    expect standings(admin(), 1) == ["disputed", "undisputed", "accepted"]
+  })
+}
+
+test "the normal spelling goes to the claim that has it, or else the oldest, with extras last" {
+  (saved, winner) = each<(List<Text>, Int)>(
+    (["a\u{2} b", "a b"], 1),
+    (["a \u{3}b", "a\u{2} b"], 0),
+    (["a\u{2}\u{a0}b", "a\u{2} b"], 1),
+
+    // The first is an extra one whose main claim was deleted.
+    (["a\u{a0}b", "a\u{2} b"], 1),
+
+    // The first should have had it since the first upgrade.
+    (["a\u{a0}b", "a\u{2009}b", "a\u{2} b"], 0),
+  )
+
+  after_respelling_upgrade(saved.map(property => saved_claim(1, property, "1")), () => {
+    var expected = copy saved
+    expected[winner] = "a b"
+    expect column(admin().get("/entries/1/claims"), "property") == expected
   })
 }
 
