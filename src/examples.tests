@@ -1,7 +1,9 @@
 import json
 import keys
-import server/scenarios { Reply, TestClient }
-import ./scenes { breaks, join, server_keys, submit, with_server, withdraw }
+import server/scenarios { Reply, TestClient, anonymous }
+import ./scenes {
+  admin, breaks, column, found, join, make_claim, server_keys, submit, with_server, withdraw,
+}
 
 with scenarios, Keys, keys.KeyChecks = server_keys()
 
@@ -59,6 +61,52 @@ test "examples are their author's, and leave with their submission" {
     _ = withdraw(ann, 1)
     expect bo.get("/entries/1/examples").int_at("items.size") == 0
     expect try_point(ann, 1, 1, 1).status() == 409
+  })
+}
+
+test "only its author can still read a withdrawn version's examples and claims" {
+  with_server(() => {
+    (ann, bob, ed) = (join("ann"), join("bob"), join("ed", "editor"))
+    _ = submit(ann, 6, 5, 2)
+    added = try_point(ann, 1, 1, 2, `,"comment":"by hand"`)
+    made = make_claim(ann, 1, "order", "2")
+    expect made.text_at("standing") == "disputed" and made.text_at("computed") == "3"
+    expect ann.get("/claims").status() == 200
+    expect ann.get("/claims").json_at("items") == "[{made.body}]"
+
+    _ = withdraw(ann, 1)
+    examples = ann.get("/examples")
+    expect examples.json_at("items") == "[{added.body}]"
+    expect examples.text_at("items.0.comment") == "by hand"
+    expect examples.text_at("items.0.value") == "24"
+    expect examples.json_at("items.0.reduced_point") == `{"x":3,"y":-1}`
+
+    claims = ann.get("/claims")
+    expect column(claims, "standing") == ["withdrawn"] and column(claims, "value") == ["2"]
+    expect claims.json_at("items.0.computed") == "null"
+
+    for list in ["examples", "claims"] {
+      expect ann.get("/entries/1").json_at("{list}.items") == "[]"
+      for other in [bob, ed, admin()] { expect other.get("/{list}").json_at("items") == "[]" }
+    }
+
+    expect ed.get("/conflicts").json_at("items") == "[]" and found(ann, "by hand").is_empty()
+    expect ann.delete("/claims/1").status() == 204 and ann.get("/claims").json_at("items") == "[]"
+  })
+}
+
+test "a member's own examples come oldest first, a page at a time" {
+  with_server(() => {
+    ann = join("ann")
+    _ = (submit(ann, 1, 0, 1), submit(ann, 1, 0, 1))
+    _ = (try_point(ann, 1, 1, 0), try_point(ann, 2, 1, 1), try_point(ann, 1, 2, 1))
+    _ = withdraw(ann, 1)
+
+    first = ann.get("/examples?limit=2")
+    expect first.status() == 200 and column(first, "value") == ["1", "2"]
+    rest = ann.get("/examples?limit=2&after={first.text_at("next")}")
+    expect column(rest, "value") == ["5"] and not rest.contains(`"next":"`)
+    for path in ["/examples", "/claims"] { expect anonymous().get(path).status() == 401 }
   })
 }
 
