@@ -39,13 +39,21 @@ fn set_up_group(name: Str) -> Customer {
   own = contribute(author, name)
   _ = contribute(other, "{name}'s peer")
   _ = rule(editor, 1, "order", name, [])
-  _ = withdraw(author, submit(author, 5, 4, 1).int_at("id"))
+
+  withdrawn = submit(author, 5, 4, 1).int_at("id")
+  example = json.object().object("point", json.object().put("x", 1).put("y", 2))
+  comment = "{name}'s withdrawn comment"
+  _ = author.post("/submissions/{withdrawn}/examples", example.put("comment", comment).finish())
+  _ = make_claim(author, withdrawn, "order", "{name}'s withdrawn value")
+  _ = withdraw(author, withdrawn)
 
   others = [other, editor]
   Customer {
     people: [editor, author, other],
     never_sees: [
       (others, "select text from note where visibility = 'private' and member_id = {own.member}"),
+      (others, "select comment from example where submission_id = {withdrawn}"),
+      (others, "select value from claim where submission_id = {withdrawn}"),
     ],
     never_changes: [
       (others, "select * from submission where member_id = {own.member}"),
@@ -70,7 +78,7 @@ fn set_up_group(name: Str) -> Customer {
 // members.tests has these.
 const admin_routes: [Str] = ["POST /members", "POST /members/:id/token"]
 
-test "no route shows a private note, or lets anyone change another's work" {
+test "no route shows a private note or withdrawn work, or lets anyone change another's work" {
   set_time_limit(10m)
   access_test.run(
     with_server,

@@ -304,6 +304,36 @@ fn Model.compare_search(self, reader: Author, text: Str, lists: [Str]) {
   expect found(@members[Int(reader)], text) == counts.filter(((_, count)) => count > 0)
 }
 
+// A member can read all that they've attached and not deleted, whatever has been withdrawn.
+fn Model.compare_own(self, reader: Author) {
+  client = @members[Int(reader)]
+  expect ids(client.get("/submissions"))
+    == @versions.filter(one => one.author == reader).map(one => one.id)
+
+  own = @parts.filter(one => @versions[one.version].author == reader)
+  for list in ["examples", "notes", "claims"] {
+    (page, parts) = (client.get("/{list}"), own.filter(one => one.list() == list))
+    expect page.status() == 200 and @editor.get("/{list}").json_at("items") == "[]"
+    if list == "notes" {
+      expect column(page, "id").sorted() == parts.map(one => one.id).sorted()
+    } else {
+      expect column(page, "id") == parts.map(one => one.id)
+    }
+
+    for i, one in parts {
+      :held(held) = one.content else continue
+      Version { entry, is_live, .. } = @versions[one.version]
+      expect page.text_at("items.{i}.written") == held.written()
+      expect (page.text_at("items.{i}.standing"), page.json_at("items.{i}.computed"))
+        == if is_live {
+          (@standing(entry, held), held.property.computed_json())
+        } else {
+          ("withdrawn", "null")
+        }
+    }
+  }
+}
+
 fn Model.compare(self) {
   for reader in Author.all {
     for entry in 1..=2 { @compare_entry(entry, reader) }
@@ -312,12 +342,7 @@ fn Model.compare(self) {
     @compare_search(reader, "try", ["examples"])
     @compare_search(reader, "a t", ["notes", "examples"])
 
-    client = @members[Int(reader)]
-    notes =
-      @parts.filter(one => one.content is :note(_) and @versions[one.version].author == reader)
-    expect column(client.get("/notes"), "id").sorted() == notes.map(one => one.id).sorted()
-    expect ids(client.get("/submissions"))
-      == @versions.filter(one => one.author == reader).map(one => one.id)
+    @compare_own(reader)
   }
 
   for shelf in @shelves {
@@ -415,6 +440,8 @@ test "each list can be read a page at a time" {
     for path in ["/members", "/entries", "/submissions", "/notes", "/drafts", "/collections"] {
       expect_pages(ann, path)
     }
+
+    for path in ["/examples", "/claims"] { expect_pages(ann, path) }
 
     for path in ["/drafts/1/citations", "/collections/1/entries", "/conflicts"] {
       expect_pages(model.editor, path)
