@@ -27,6 +27,8 @@ None.
 13. A search lists an entry at most once, and never one that doesn't have the text.
 14. A search saves nothing, and without `text` the list of entries has no `matches`, and isn't
     narrowed by what's written on them.
+15. A member can always read the examples and claims that they haven't deleted, and nobody else is
+    shown their withdrawn ones.
 
 ## Other rules
 - Forms needn't be primitive. (2, 0, 2) and (1, 0, 1) are different entries.
@@ -44,7 +46,8 @@ None.
   characters are counted as Unicode code points. Only the case of A to Z is ignored.
 - An entry's contributors are the members with a version of it that isn't withdrawn.
 - A withdrawal is final. The submission can't be newly cited or added to (409), and the group can
-  still read its form and who sent it. Its author keeps its notes, in `GET /notes`.
+  still read its form and who sent it. Its author can still list and delete its examples, notes and
+  claims.
 - After a withdrawal, a citation keeps the form as it was cited, its substitution and its entry. The
   submission's examples, claims and shared notes leave the catalog.
 - A draft is a title and its citations, which the whole group sees. Its text is kept elsewhere. The
@@ -78,7 +81,7 @@ None.
   it accepts is restored. A ruling on a claim that was already an extra one stays with that claim. It
   only gets the normal spelling if all of its entry's claims in its own spelling do, and there's one.
 - A claim from a release that had no `written` has there the spelling under which it was last listed.
-- A claim's `standing` is `undisputed`, `disputed`, `accepted` or `overruled`.
+- A claim's `standing` is `undisputed`, `disputed`, `accepted`, `overruled` or `withdrawn`.
 - A ruling is about one property of one entry. It overrules only the claims that are there at the
   time and whose values it rejects. Any other value is in conflict with it, and so is a rejected one
   that's claimed again.

@@ -50,7 +50,7 @@ All but `GET /healthz` need a bearer token. Bodies are JSON, and a field with `?
 | `POST /submissions/:id/notes` | `text`, `visibility` (`private` or `group`) | |
 | `POST /submissions/:id/claims` | `property`, `value` | |
 | `DELETE /examples/:id`, `/notes/:id`, `/claims/:id` | | Deletes your own |
-| `GET /notes` | | Lists your own |
+| `GET /examples`, `/notes`, `/claims` | | Lists your own, oldest first, even on withdrawn versions |
 | `GET /entries` | | Takes `?discriminant=`, and `?text=` to search |
 | `GET /entries/:id` | | Shows the entry, its `order` and `inverse`, and the first page of each list below |
 | `GET /entries/:id/LIST` | | `versions`, `contributors`, `examples`, `notes`, `claims`, `rulings`, `drafts` or `collections` |
@@ -72,6 +72,8 @@ All but `GET /healthz` need a bearer token. Bodies are JSON, and a field with `?
 - A claim's `property` is the spelling that's compared, and its `written` is exactly what its author
   sent. A conflict's `written` has each spelling among its claims once, by oldest claim first. That
   leaves out rulings, and claims that are withdrawn, deleted or overruled.
+- A claim on a withdrawn version has the `standing` "withdrawn" and a null `computed`, even if it was
+  overruled. Entries, conflicts and searches leave withdrawn work out, even for its author.
 - A ruling rejects up to 100 values. To reject more, make another.
 - Values and discriminants are sent as strings of digits, so that no JSON reader rounds them.
 - A list has up to 100 `items`. If it has a `next`, pass that as `?after=`. It also takes `?limit=`.

@@ -10,7 +10,7 @@ import server/http { Created }
 import server/row
 import server/row_ids { Id }
 import server/verbs { Verbs }
-import ./access { Claims, Editor, Member }
+import ./access { Claims, Editor, Member, Submissions }
 import ./class_group { Class }
 import ./computed
 import ./forms { ReducedForm }
@@ -19,6 +19,7 @@ import ./submissions
 
 pub fn add_routes(edit router: http.Router<Text>) {
   router.change_after("POST /submissions/:id/claims", check_claim, add_claim)
+  router.read("GET /claims", list_own)
   router.change("DELETE /claims/:id", delete_claim)
   router.read("GET /conflicts", list_conflicts)
 }
@@ -95,7 +96,7 @@ pub fn find_property(edit tx: Tx, entry_id: Int, sent: Str) -> Text? {
     """)
 }
 
-type Standing = undisputed | disputed | accepted | overruled
+type Standing = undisputed | disputed | accepted | overruled | withdrawn
 Standing is Json
 Standing is Row
 
@@ -113,10 +114,11 @@ pub data Claim is Row {
 
 pub Claim is Json { writes_null = true }
 
-fn live_claims() -> sql.Rows<Claim> {
+fn claims_on(versions: sql.Rows<Submissions>) -> sql.Rows<Claim> {
   """
     select claim.*, submission.entry_id, submission.member_id,
       case
+        when submission.withdrawn_at is not null then 'withdrawn'
         when claim.is_overruled then 'overruled'
         when exists (
           select 1 from {access.rulings()}
@@ -130,13 +132,21 @@ fn live_claims() -> sql.Rows<Claim> {
       end as standing,
       (select value from {access.computed_values()}
         where computed_value.entry_id = submission.entry_id
-        and computed_value.property = claim.property) as computed
-    from {access.claims()} join {access.live_submissions()} on submission.id = claim.submission_id
+        and computed_value.property = claim.property and submission.withdrawn_at is null) as computed
+    from {access.claims()} join {versions} on submission.id = claim.submission_id
     """
 }
 
+fn live_claims() -> sql.Rows<Claim> { claims_on(access.live_submissions()) }
+
 pub fn of_entry(edit tx: Tx, entry_id: Int, wanted: PageRequest) -> Page<Claim> {
   tx.page<Claim>(live_claims().where("entry_id = {entry_id}"), "id", wanted)
+}
+
+// This includes those on withdrawn submissions, so that withdrawing costs a member no claims.
+fn list_own(member: Member, paging: Paging) -> Page<Claim> {
+  own = access.submissions().where("member_id = {access.id_of(member)}")
+  db.page<Claim>(claims_on(own), "id", paging.page())
 }
 
 pub type TypedProperty = Line

@@ -9,11 +9,12 @@ import server/row_ids { Id }
 import server/verbs { Verbs }
 import ./access { Examples, Member }
 import ./forms { Point, ReducedPoint }
-import ./inputs { Paragraphs }
+import ./inputs { Paging, Paragraphs }
 import ./submissions
 
 pub fn add_routes(edit router: http.Router<Text>) {
   router.change("POST /submissions/:id/examples", add_example)
+  router.read("GET /examples", list_own)
   router.change("DELETE /examples/:id", delete_example)
 }
 
@@ -39,6 +40,11 @@ fn all() -> sql.Rows<Example> {
 pub fn of_entry(edit tx: Tx, entry_id: Int, wanted: PageRequest) -> Page<Example> {
   live = access.live_submissions().where("entry_id = {entry_id}")
   tx.page<Example>(all().where("submission_id in (select submission.id from {live})"), "id", wanted)
+}
+
+// This includes those on withdrawn submissions, so that withdrawing costs a member no examples.
+fn list_own(member: Member, paging: Paging) -> Page<Example> {
+  db.page<Example>(all().where("member_id = {access.id_of(member)}"), "id", paging.page())
 }
 
 // `value` is what the member worked out, if they want it checked.

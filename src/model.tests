@@ -414,7 +414,7 @@ test "the whole catalog agrees with a plain model" (steps: Steps) {
   })
 }
 
-test "withdrawing every submission leaves each citation, collection and note" {
+test "withdrawing every submission leaves each citation and collection, and its author's work" {
   set_time_limit(5m)
   with_server(() => {
     var model = busy_catalog()
