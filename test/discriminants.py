@@ -74,4 +74,5 @@ def many_checked_claims():
     assert conflict["values"] == ["0", wrong["computed"]]
 
 
-run(largest_discriminant, many_checked_claims)
+if __name__ == "__main__":
+    run(largest_discriminant, many_checked_claims)
