@@ -5,6 +5,7 @@ It needs psql, to save those. The right orders are worked out here, by Dirichlet
 """
 import math
 import os
+import random
 import subprocess
 import sys
 import time
@@ -13,10 +14,15 @@ sys.dont_write_bytecode = True
 from catalog import ADMIN, call, read_all, run
 from discriminants import reduced_forms
 
+PSQL = ["psql", "-XqAt", "-v", "ON_ERROR_STOP=1", os.environ["DATABASE_URL"]]
+
 
 def psql(statements):
-    command = ["psql", "-XqAt", "-v", "ON_ERROR_STOP=1", os.environ["DATABASE_URL"]]
-    return subprocess.check_output(command, input=statements, text=True).strip()
+    return subprocess.check_output(PSQL, input=statements, text=True)
+
+
+def count(table):
+    return int(psql(f"select count(*) from {table}"))
 
 
 def save_unchecked(claims):
@@ -76,7 +82,7 @@ def expect_checked_within(seconds):
         took = time.monotonic() - began
         assert took < seconds, f"it took {took:.1f} s to start"
         listed = read_all(ADMIN, "/claims")
-        assert len(listed) == int(psql("select count(*) from claim"))
+        assert len(listed) == count("claim")
         assert all(one["computed"] == one["value"] for one in listed)
         assert call(ADMIN, "GET", "/conflicts")["items"] == []
 
@@ -90,5 +96,48 @@ def every_order_of_one_discriminant():
     expect_checked_within(10)
 
 
+def claims_on(d, share, rng):
+    """Both properties, each claimed of about that share of the discriminant's classes."""
+    found = orders(d)
+    claims = [(form, "order", order) for form, order in found.items()]
+    claims += [(form, "class number", len(found)) for form in found]
+    return [claim for claim in claims if rng.random() < share]
+
+
+def stop_part_way(wanted):
+    """Holds the start up at the entry of discriminant -3, and kills it once that many are saved."""
+    hold = subprocess.Popen(PSQL, stdin=subprocess.PIPE, stdout=subprocess.PIPE, text=True)
+    print("begin; select id from entry where discriminant = -3 for update;", file=hold.stdin, flush=True)
+    hold.stdout.readline()
+
+    server = subprocess.Popen([os.environ["PROGRAM"]], env={**os.environ, "ADMIN_TOKEN": ADMIN})
+    try:
+        saved, since = count("computed_value"), time.monotonic()
+        while saved < wanted:
+            assert time.monotonic() - since < 5, "it has worked for 5 s, and saved nothing"
+            time.sleep(0.1)
+            if (now := count("computed_value")) > saved:
+                saved, since = now, time.monotonic()
+    finally:
+        server.kill()
+        server.wait()
+        hold.communicate()
+
+
+def any_classes_of_any_groups():
+    """Large groups, cyclic or not, with claims on all of their classes, on some, or on a few."""
+    rng = random.Random(1)
+    claims = [((1, 1, 1), "order", 1)]
+    for share in [1, 1, 0.5, 0.1, 0.001]:
+        claims += claims_on(4 * rng.randrange(-25_000_000, -20_000_000) + 1, share, rng)
+    for d in [-99_999_999, -100_000_000, -99_776_231]:
+        claims += claims_on(d, 1, rng)
+
+    save_unchecked(claims)
+    stop_part_way(count("claim") - len(claims) // 4)
+    expect_checked_within(10)
+
+
 run()  # This makes the tables.
 every_order_of_one_discriminant()
+any_classes_of_any_groups()
