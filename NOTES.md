@@ -60,6 +60,8 @@ None.
   Until there's a ruling on that property of that entry, the computed value is one more value held.
   So "03" differs from a computed "3", and a right claim is disputed while a wrong one stands.
 - Claims from earlier releases are checked too, but not an extra one that's listed in another spelling.
+- With an unchecked claim on the order of each of a discriminant's 20,630 classes, the server is
+  serving within 10 seconds, with all of them checked. If it's stopped, it loses a few seconds' work.
 - A computed value alone is nothing to rule on. A ruling needs a claim or an earlier ruling (404).
 - `GET /conflicts` answers within a second with 5,000 checked claims, on 1,000 discriminants down to
   -1,000,000.

@@ -16,8 +16,16 @@ It's an HTTP service in Stet, with its data in Postgres 14 or later.
 That serves http://127.0.0.1:8080 on a development database. For production, `stet release` builds
 a program that reads ADMIN_TOKEN, DATABASE_URL, HOST, PORT and HOSTS (the names it answers to).
 It upgrades the database as it starts. Stop older copies first, since their writes may then fail.
-The first start also checks the claims that were saved before any were checked, which takes up to
-50 ms for each of their discriminants. If it's stopped, the next start goes on from there.
+The first start after an upgrade does two more things before it serves. These times were measured on
+four cores, with Postgres on the same machine.
+- It respells saved properties. That's one step, which begins again if it's stopped. It took 0.2 s for
+  20,630 claims that didn't change, and 10 s for 100,000 claims and 40,000 rulings that nearly all did.
+  The longest properties take 1.5 ms each.
+- It checks the saved claims that haven't been checked. That takes about 0.07 ms for each claim and
+  1 to 3 ms for each discriminant, or up to 50 ms for one that has a claim on its class number. With a
+  claim on the order of each of the 20,630 classes of -99,959,471, the whole start took 1.7 s. It saves
+  each property of each discriminant as it's done, so a start that's stopped here loses under 2 s of
+  work, and the next goes on from there.
 
 In another shell with the same ADMIN_TOKEN, add a member and submit one class in two ways:
 
@@ -205,4 +213,6 @@ compared and quoted, and conflicts and standings, including that a ruling displa
   also checks that an upgrade takes the same spaces out of a property as the server does.
 - test/catalog.py runs the built server with eight members at once, and the largest inputs.
 - test/discriminants.py times it on a group of 20,630 classes, and with 5,000 checked claims.
+- test/first_start.py times its first start on unchecked claims about large groups, compares each value
+  with Dirichlet's method, and kills one start part way. It needs psql.
 - test/search.py searches 2,000 entries that have the longest comments, while four members write.

@@ -57,19 +57,22 @@ pub fn check_saved_claims() {
   }
 }
 
-// By entry's id. The entries have one discriminant, so they share a class number.
+// By entry's id. The entries have one discriminant, so they share a class number, and one class's
+// powers give the orders of many.
 fn values_for(property: Property, entries: [Unchecked]) -> List<(Int, Int)> {
-  var values = List<(Int, Int)>()
-  for one in entries {
-    class = Class.of(one.reduced) else continue
-    value = if property == :class_number and not values.is_empty() {
-      values[0].1
-    } else {
-      property.value_for(class)
+  checked = entries.filter_map(one => Class.of(one.reduced).map(class => (one.entry_id, class)))
+  if checked.is_empty() { return [] }
+
+  match property {
+    :class_number => {
+      class_number = checked[0].1.class_number()
+      checked.map(((entry_id, _)) => (entry_id, class_number))
     }
-
-    values.push((one.entry_id, value))
+    :order => {
+      orders = class_group.orders(checked.map(((_, class)) => class))
+      checked.map(((entry_id, class)) => {
+        (entry_id, orders.get(class) else panic("each class is among its own powers"))
+      })
+    }
   }
-
-  values
 }
