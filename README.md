@@ -85,8 +85,10 @@ All but `GET /healthz` need a bearer token. Bodies are JSON, and a field with `?
 - A ruling rejects up to 100 values. To reject more, make another.
 - Values and discriminants are sent as strings of digits, so that no JSON reader rounds them.
 - A list has up to 100 `items`. If it has a `next`, pass that as `?after=`. It also takes `?limit=`.
-- A write that's repeated with the same `Idempotency-Key` header is done once, except for the two
-  that make tokens.
+- A write that's repeated with the same `Idempotency-Key` header **within 24 hours** of the first is
+  done once, except for the two that make tokens. Repeats don't extend that. A later one is taken as
+  a new request, so it adds another submission, example, note, ruling, draft or collection, and a
+  claim that's still there gets 409. To resume an import after longer, list what's already saved.
 
 ## Searching
 `GET /entries?text=genus` lists just the entries that have that text in a note or in an example's

@@ -62,6 +62,19 @@ test "a retry doesn't submit twice, even if a reply is lost" {
   })
 }
 
+test "a key lasts 24 hours from its first use, and a later repeat submits again" {
+  with_server(() => {
+    ann = join("ann").with_header("idempotency-key", "k")
+    expect submit(ann, 1, 0, 1).int_at("id") == 1
+    wait(23h + 59m)
+    expect submit(ann, 1, 0, 1).int_at("id") == 1
+
+    wait(2m)
+    for _ in 0..2 { expect submit(ann, 1, 0, 1).int_at("id") == 2 }
+    expect ann.get("/submissions").int_at("items.size") == 2
+  })
+}
+
 test "only its author withdraws a submission, and only once" {
   with_server(() => {
     ann = join("ann")
