@@ -76,9 +76,10 @@ None.
   the extra claims keep their spellings, as properties of their own that can be ruled on as listed.
   The normal spelling goes to the claim that has it, or else the oldest, with earlier extras last.
   Two or more that were all left with odd spaces, such as no-break ones, don't count as earlier extras.
-- An upgrade goes by a property as it was listed, and not by `written`. A saved property with nothing
-  visible keeps its spelling, though from the first releases, one that mixes control characters with
-  other invisible ones keeps just the former.
+- An upgrade goes by a property as it was listed, and not by `written`. So a space that was dropped
+  beside "=" stays dropped, even if losing an invisible character then joins that to a combining slash.
+- A saved property with nothing visible keeps its spelling. But if it mixes control characters with
+  other invisible ones, and was saved before those were ignored, it keeps just the control characters.
 - Where an upgrade brings spellings together, the latest ruling stands, and an overruled claim that
   it accepts is restored. A ruling on a claim that was already an extra one stays with that claim. It
   only gets the normal spelling if all of its entry's claims in its own spelling do, and there's one.

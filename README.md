@@ -198,11 +198,14 @@ The proofs also trust three things:
 
 **Only tested:** the rest of the routes and their SQL. That covers finding a form's entry, refusing
 oversized input, who may change what, what each list shows, what a search finds, how properties are
-compared and quoted, and conflicts and standings, including that a ruling displaces a computed value.
+compared and quoted, upgrades, and conflicts and standings, including that a ruling displaces a
+computed value.
 - src/class_group.tests compares composition and orders with Dirichlet's method for small
   discriminants, and tries the group's laws and structure on generated ones of any size in range.
-- src/model.tests compares every list of an entry, a draft or a collection, the conflicts and
-  searches with a plain model, after generated steps. Others try each change to a member's work first.
+- src/claims.tests tries every Unicode character in a property, for whether it's invisible or a space.
+- src/model.tests compares every list of an entry, a draft or a collection, each member's own lists,
+  the conflicts and searches with a plain model, after generated steps. Others try each change to a
+  member's work first.
 - src/search.tests compares searches with a plain scan, on generated texts of awkward characters. One
   of its tests needs a Postgres that was built with ICU, as the usual packages are.
 - src/notes.tests checks that a member, an editor and the admin get the same replies, byte for byte,
@@ -210,9 +213,11 @@ compared and quoted, and conflicts and standings, including that a ruling displa
   in as the author.
 - src/main.tests tries each route but the admin's two as a member and as an editor, and searches for
   requests that break a rule of the database. The gate tries 12 seeds, and `slow/search.sh` all 128.
+  It also looks in each route's replies for another member's withdrawn comment or claim.
 - src/database.tests upgrades generated catalogs from the first release. No claim or ruling is lost,
   the accepted claims are those that the rulings accept, and each conflict can be settled. It
-  also checks that an upgrade takes the same spaces out of a property as the server does.
+  also checks that an upgrade takes the same spaces and invisible characters out of a property as the
+  server does, and gives exactly one of a submission's spellings the normal one.
 - test/catalog.py runs the built server with eight members at once, and the largest inputs.
 - test/discriminants.py times it on a group of 20,630 classes, and with 5,000 checked claims.
 - test/first_start.py times its first start on unchecked claims about large groups, compares each value

@@ -108,7 +108,10 @@ def members_at_once():
 
 
 def longest_texts():
-    """Fills the first page of each of an entry's lists with the longest texts, and reads them."""
+    """Fills the first page of each of an entry's lists with the longest texts, and reads them.
+
+    Their author then withdraws them, and reads them again.
+    """
     # JSON makes these characters longest, with 6 or 12 bytes for each.
     text, line = "\x01" * 9_999 + "\U0001d53d", "\U0001d160" * 197
     made = post(ADMIN, "/submissions", {"a": 5, "b": 0, "c": 7})
@@ -129,6 +132,11 @@ def longest_texts():
     for name in ["notes", "examples", "claims", "rulings"]:
         assert len(gathered[name]["items"]) == 100
     assert len(read_all(ADMIN, f"{entry}/notes")) == 101
+
+    post(ADMIN, f"{path}/withdrawal", None, 200)
+    assert read_all(ADMIN, "/examples") == gathered["examples"]["items"]
+    withdrawn = [{**one, "standing": "withdrawn"} for one in gathered["claims"]["items"]]
+    assert read_all(ADMIN, "/claims") == withdrawn
 
 
 def longest_conflicts():
