@@ -1,7 +1,10 @@
 # Notes
 
 ## Open questions about the spec
-None.
+- Should an upgrade go back to `written` for one corner of rule 6? A saved "a =\u0002\u0338 b", with a
+  control character between "=" and its combining slash, had already lost its first space. So it
+  becomes "a≠ b", and doesn't meet "a ≠ b", as a new claim would. It's left so, since a ruling has no
+  `written` to follow it by. Its author can delete it and claim it again.
 
 ## Rules that must always hold
 1. Two submissions share an entry exactly when their reduced forms match, which is exactly when
@@ -76,13 +79,12 @@ None.
   the extra claims keep their spellings, as properties of their own that can be ruled on as listed.
   The normal spelling goes to the claim that has it, or else the oldest, with earlier extras last.
   Two or more that were all left with odd spaces, such as no-break ones, don't count as earlier extras.
-- An upgrade goes by a property as it was listed, and not by `written`. So a space that was dropped
-  beside "=" stays dropped, even if losing an invisible character then joins that to a combining slash.
+- An upgrade goes by a property as it was listed, and not by `written`.
 - A saved property with nothing visible keeps its spelling. But if it mixes control characters with
   other invisible ones, and was saved before those were ignored, it keeps just the control characters.
 - Where an upgrade brings spellings together, the latest ruling stands, and an overruled claim that
-  it accepts is restored. A ruling on a claim that was already an extra one stays with that claim. It
-  only gets the normal spelling if all of its entry's claims in its own spelling do, and there's one.
+  it accepts is restored. A ruling on a claim that was already an extra one stays with that claim. So it
+  only gets the normal spelling if that claim does, and no claim on the entry keeps the old one.
 - A claim from a release that had no `written` has there the spelling under which it was last listed.
 - A claim's `standing` is `undisputed`, `disputed`, `accepted`, `overruled` or `withdrawn`.
 - A ruling is about one property of one entry. It overrules only the claims that are there at the
