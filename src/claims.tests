@@ -11,13 +11,13 @@ with scenarios, Keys, keys.KeyChecks = server_keys()
 
 test "claims conflict when they give one property of one entry different values" {
   with_server(() => {
-    (ann, bo, ed) = (join("ann"), join("bo"), join("ed", "editor"))
-    _ = (submit(ann, 2, 1, 3), submit(bo, 3, -1, 2), submit(bo, 1, 0, 1))
-    _ = (make_claim(ann, 1, "order", "3"), make_claim(bo, 2, "Order", " 3"))
-    _ = (make_claim(ann, 1, "class number", "3"), make_claim(bo, 3, "class number", "1"))
+    (ann, bob, ed) = (join("ann"), join("bob"), join("ed", "editor"))
+    _ = (submit(ann, 2, 1, 3), submit(bob, 3, -1, 2), submit(bob, 1, 0, 1))
+    _ = (make_claim(ann, 1, "order", "3"), make_claim(bob, 2, "Order", " 3"))
+    _ = (make_claim(ann, 1, "class number", "3"), make_claim(bob, 3, "class number", "1"))
     expect ed.get("/conflicts").json_at("items") == "[]"
 
-    expect make_claim(bo, 2, "Class  Number", "2").text_at("standing") == "disputed"
+    expect make_claim(bob, 2, "Class  Number", "2").text_at("standing") == "disputed"
     expect ed.get("/conflicts").json_at("items")
       == `[{"entry_id":1,"property":"class number","values":["2","3"],`
         + `"written":["class number","Class  Number"],"computed":"3"}]`
@@ -30,19 +30,22 @@ test "claims conflict when they give one property of one entry different values"
 test "a space that's pasted from a paper doesn't hide a conflict, or make one" {
   space = each("\u{a0}", "\u{2009}", " \u{3000}")
   with_server(() => {
-    (ann, bo) = (join("ann"), join("bo"))
-    _ = (submit(ann, 1, 0, 1), submit(bo, 2, 2, 1))
+    (ann, bob) = (join("ann"), join("bob"))
+    _ = (submit(ann, 1, 0, 1), submit(bob, 2, 2, 1))
     _ = (make_claim(ann, 1, "class number", "1"), make_claim(ann, 1, "group", "C2 x C2"))
-    _ = (make_claim(bo, 2, "class{space}number", "2"), make_claim(bo, 2, "group", "C2{space}x C2"))
+    _ = (
+      make_claim(bob, 2, "class{space}number", "2"),
+      make_claim(bob, 2, "group", "C2{space}x C2"),
+    )
     expect standings(ann, 1) == ["disputed", "undisputed", "disputed", "undisputed"]
   })
 }
 
 test "a soft hyphen that's pasted from a paper doesn't hide a conflict" {
   with_server(() => {
-    (ann, bo) = (join("ann"), join("bo"))
-    _ = (submit(ann, 1, 0, 1), submit(bo, 2, 2, 1))
-    _ = (make_claim(ann, 1, "class number", "1"), make_claim(bo, 2, "class num\u{ad}ber", "2"))
+    (ann, bob) = (join("ann"), join("bob"))
+    _ = (submit(ann, 1, 0, 1), submit(bob, 2, 2, 1))
+    _ = (make_claim(ann, 1, "class number", "1"), make_claim(bob, 2, "class num\u{ad}ber", "2"))
     expect join("ed", "editor").get("/conflicts").json_at("items")
       == `[{"entry_id":1,"property":"class number","values":["1","2"],`
         + "\"written\":[\"class number\",\"class num\u{ad}ber\"],\"computed\":\"1\"\}]"
@@ -83,11 +86,11 @@ test "a property with a NUL is refused, since Postgres can't save one" { expect_
 
 test "a conflict ends when one side is deleted or withdrawn" {
   with_server(() => {
-    (ann, bo, ed) = (join("ann"), join("bo"), join("ed", "editor"))
-    _ = (submit(ann, 1, 0, 1), submit(bo, 2, 2, 1))
-    _ = (make_claim(ann, 1, "order", "1"), make_claim(bo, 2, "order", "2"))
+    (ann, bob, ed) = (join("ann"), join("bob"), join("ed", "editor"))
+    _ = (submit(ann, 1, 0, 1), submit(bob, 2, 2, 1))
+    _ = (make_claim(ann, 1, "order", "1"), make_claim(bob, 2, "order", "2"))
     expect ann.delete("/claims/2").status() == 404 and ed.delete("/claims/2").status() == 404
-    if each(true, false) { _ = bo.delete("/claims/2") } else { _ = withdraw(bo, 2) }
+    if each(true, false) { _ = bob.delete("/claims/2") } else { _ = withdraw(bob, 2) }
 
     expect ed.get("/conflicts").json_at("items") == "[]"
     expect standings(ann, 1) == ["undisputed"]
@@ -96,17 +99,17 @@ test "a conflict ends when one side is deleted or withdrawn" {
 
 test "a submission has one claim on a property, from its author" {
   with_server(() => {
-    (ann, bo) = (join("ann"), join("bo"))
+    (ann, bob) = (join("ann"), join("bob"))
     _ = (submit(ann, 1, 0, 1), make_claim(ann, 1, "order", "1"))
     expect make_claim(ann, 1, "ORDER", "2").status() == 409
     expect make_claim(ann, 1, "genus", " ").status() == 400
-    expect make_claim(bo, 1, "genus", "principal").status() == 403
+    expect make_claim(bob, 1, "genus", "principal").status() == 403
   })
 }
 
 test "claims that are made at once still conflict" {
   with_server(() => {
-    members = [join("ann"), join("bo"), join("cy")]
+    members = [join("ann"), join("bob"), join("cy")]
     _ = tasks.map_index(3, k => {
       id = submit(members[k], 1, 2 * k, k * k + 1).int_at("id")
       make_claim(members[k], id, "order", "{k}")

@@ -14,18 +14,18 @@ fn collect(member: TestClient, collection: Int, submitted: Reply) -> Int {
 
 test "collections of differently written forms meet in one entry, and outlast a withdrawal" {
   with_server(() => {
-    (ann, bo) = (join("ann"), join("bo"))
-    (hers, his) = (start_collection(ann), start_collection(bo))
+    (ann, bob) = (join("ann"), join("bob"))
+    (hers, his) = (start_collection(ann), start_collection(bob))
     expect collect(ann, hers, submit(ann, 1, 0, 1)) == 204
     expect collect(ann, hers, submit(ann, 2, 2, 1)) == 204
-    expect collect(bo, his, submit(bo, 10, 34, 29)) == 204
-    _ = (submit(bo, 1, 0, 2), withdraw(ann, 1), withdraw(ann, 2), withdraw(bo, 3))
+    expect collect(bob, his, submit(bob, 10, 34, 29)) == 204
+    _ = (submit(bob, 1, 0, 2), withdraw(ann, 1), withdraw(ann, 2), withdraw(bob, 3))
 
-    expect bo.get("/entries/1").int_at("collections.items.size") == 2
-    expect bo.get("/entries/2/collections").int_at("items.size") == 0
-    expect bo.get("/collections/{hers}").json_at("entries.items")
+    expect bob.get("/entries/1").int_at("collections.items.size") == 2
+    expect bob.get("/entries/2/collections").int_at("items.size") == 0
+    expect bob.get("/collections/{hers}").json_at("entries.items")
       == `[{"id":1,"reduced":{"a":1,"b":0,"c":1},"discriminant":"-4"}]`
-    expect bo.get("/collections").int_at("items.size") == 2
+    expect bob.get("/collections").int_at("items.size") == 2
   })
 }
 
@@ -49,17 +49,18 @@ test "removing an entry leaves the collection's others, and the member's other c
 
 test "only its author changes a collection" {
   with_server(() => {
-    (ann, bo) = (join("ann"), join("bo"))
-    (id, first, second) = (start_collection(ann), submit(bo, 1, 0, 1), submit(bo, 1, 0, 2))
+    (ann, bob) = (join("ann"), join("bob"))
+    (id, first, second) = (start_collection(ann), submit(bob, 1, 0, 1), submit(bob, 1, 0, 2))
     _ = (collect(ann, id, first), collect(ann, id, second))
-    expect collect(bo, id, first) == 403 and ann.put("/collections/1/entries/9", "").status() == 404
-    expect bo.delete("/collections/1/entries/1").status() == 404
-    expect bo.delete("/collections/1").status() == 404
+    expect collect(bob, id, first) == 403
+      and ann.put("/collections/1/entries/9", "").status() == 404
+    expect bob.delete("/collections/1/entries/1").status() == 404
+    expect bob.delete("/collections/1").status() == 404
 
     expect ann.delete("/collections/1/entries/1").status() == 204
-    expect bo.get("/collections/1/entries").int_at("items.size") == 1
+    expect bob.get("/collections/1/entries").int_at("items.size") == 1
     expect ann.delete("/collections/1").status() == 204
-    expect bo.get("/entries/2/collections").int_at("items.size") == 0
+    expect bob.get("/entries/2/collections").int_at("items.size") == 0
   })
 }
 

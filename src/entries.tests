@@ -6,8 +6,8 @@ with scenarios, Keys, keys.KeyChecks = server_keys()
 
 test "an entry gathers its versions, and names each contributor once" {
   with_server(() => {
-    (ann, bo, cy) = (join("ann"), join("bo"), join("cy"))
-    _ = (submit(ann, 1, 0, 1), submit(bo, 10, 34, 29), submit(ann, 2, 2, 1), submit(cy, 1, 0, 2))
+    (ann, bob, cy) = (join("ann"), join("bob"), join("cy"))
+    _ = (submit(ann, 1, 0, 1), submit(bob, 10, 34, 29), submit(ann, 2, 2, 1), submit(cy, 1, 0, 2))
 
     entry = cy.get("/entries/1")
     expect entry.json_at("reduced") == `{"a":1,"b":0,"c":1}`
@@ -15,7 +15,7 @@ test "an entry gathers its versions, and names each contributor once" {
     expect entry.int_at("versions.items.size") == 3
     expect entry.json_at("versions.items.1.form") == `{"a":10,"b":34,"c":29}`
     expect entry.json_at("contributors.items")
-      == `[{"id":2,"name":"ann","role":"member"},{"id":3,"name":"bo","role":"member"}]`
+      == `[{"id":2,"name":"ann","role":"member"},{"id":3,"name":"bob","role":"member"}]`
     expect cy.get("/entries/1/contributors").body == entry.json_at("contributors")
 
     next = cy.get("/entries/1/versions?limit=2").text_at("next")

@@ -14,18 +14,18 @@ fn try_point(member: TestClient, submission_id: Int, x: Int, y: Int, more: Str =
 
 test "an entry shows everyone's examples in the reduced form's coordinates" {
   with_server(() => {
-    (ann, bo) = (join("ann"), join("bo"))
-    _ = (submit(ann, 6, 5, 2), submit(bo, 2, -1, 3), submit(bo, 1, 0, 1))
+    (ann, bob) = (join("ann"), join("bob"))
+    _ = (submit(ann, 6, 5, 2), submit(bob, 2, -1, 3), submit(bob, 1, 0, 1))
     added = try_point(ann, 1, 1, 2, `,"value":"24","comment":"A first try."`)
     expect added.json_at("point") == `{"x":1,"y":2}`
     expect added.json_at("reduced_point") == `{"x":3,"y":-1}` and added.json_at("value") == `"24"`
     expect added.text_at("comment") == "A first try."
-    _ = (try_point(bo, 2, 3, -1), try_point(bo, 3, 1, 1))
+    _ = (try_point(bob, 2, 3, -1), try_point(bob, 3, 1, 1))
 
-    examples = bo.get("/entries/1/examples")
+    examples = bob.get("/entries/1/examples")
     expect examples.int_at("items.size") == 2 and examples.json_at("items.0") == added.body
     expect examples.json_at("items.1.reduced_point") == `{"x":3,"y":-1}`
-    expect bo.get("/entries/1").json_at("examples") == examples.body
+    expect bob.get("/entries/1").json_at("examples") == examples.body
   })
 }
 
@@ -51,15 +51,15 @@ test "a value that was worked out wrongly is refused" {
 
 test "examples are their author's, and leave with their submission" {
   with_server(() => {
-    (ann, bo) = (join("ann"), join("bo"))
+    (ann, bob) = (join("ann"), join("bob"))
     _ = submit(ann, 1, 0, 1)
     _ = (try_point(ann, 1, 1, 2), try_point(ann, 1, 3, 4))
-    expect try_point(bo, 1, 1, 1).status() == 403 and try_point(ann, 9, 1, 1).status() == 404
-    expect bo.delete("/examples/1").status() == 404 and ann.delete("/examples/1").status() == 204
-    expect bo.get("/entries/1/examples").int_at("items.size") == 1
+    expect try_point(bob, 1, 1, 1).status() == 403 and try_point(ann, 9, 1, 1).status() == 404
+    expect bob.delete("/examples/1").status() == 404 and ann.delete("/examples/1").status() == 204
+    expect bob.get("/entries/1/examples").int_at("items.size") == 1
 
     _ = withdraw(ann, 1)
-    expect bo.get("/entries/1/examples").int_at("items.size") == 0
+    expect bob.get("/entries/1/examples").int_at("items.size") == 0
     expect try_point(ann, 1, 1, 1).status() == 409
   })
 }

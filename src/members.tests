@@ -19,7 +19,7 @@ test "a member needs a name of their own, and can't be a second admin" {
     _ = join("ann")
     expect admin().post("/members", `{"name":" Ann","role":"member"}`).status() == 409
     expect admin().post("/members", `{"name":" ","role":"member"}`).status() == 400
-    expect admin().post("/members", `{"name":"bo","role":"admin"}`).status() == 400
+    expect admin().post("/members", `{"name":"bob","role":"admin"}`).status() == 400
   })
 }
 

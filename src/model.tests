@@ -9,7 +9,7 @@ import ./scenes {
 
 with scenarios, Keys, keys.KeyChecks = server_keys()
 
-type Author = ann | bo
+type Author = ann | bob
 type EntryId = Int where 1 <= it <= 2
 type Spelling = plain | capitals | padded | spaced
 type Value = Int where 1 <= it <= 3
@@ -370,10 +370,10 @@ fn Model.compare(self) {
 
 // ## Tests
 
-// Ann and Bo each have a version of both entries, and disagree about each property of each. Ann
-// has two drafts and two collections, and Bo has one of each.
+// Ann and Bob each have a version of both entries, and disagree about each property of each. Ann
+// has two drafts and two collections, and Bob has one of each.
 fn busy_catalog() -> Model {
-  var model = Model { members: [join("ann"), join("bo")], editor: join("ed", "editor") }
+  var model = Model { members: [join("ann"), join("bob")], editor: join("ed", "editor") }
   for entry in 1..=2 {
     for author in Author.all {
       (at, value) = (model.versions.size, 1 + Int(author))
@@ -394,7 +394,7 @@ fn busy_catalog() -> Model {
     model.run(step)
   }
 
-  for author in [Author.ann, :ann, :bo] {
+  for author in [Author.ann, :ann, :bob] {
     for kind in ShelfKind.all {
       at = model.shelves.size
       model.run(:add_shelf(author, kind))

@@ -15,15 +15,15 @@ fn write(member: TestClient, submission_id: Int, visibility: Str, text: Str) -> 
 
 test "an entry merges the shared notes, and the reader's own private ones" {
   with_server(() => {
-    (ann, bo) = (join("ann"), join("bo"))
-    _ = (submit(ann, 1, 0, 1), submit(bo, 10, 34, 29), submit(bo, 1, 0, 2))
+    (ann, bob) = (join("ann"), join("bob"))
+    _ = (submit(ann, 1, 0, 1), submit(bob, 10, 34, 29), submit(bob, 1, 0, 2))
     _ = write(ann, 1, "group", "Sums of two squares")
     wait(1s)
-    _ = (write(bo, 2, "group", "From Cox"), write(bo, 3, "group", "Another class"))
+    _ = (write(bob, 2, "group", "From Cox"), write(bob, 3, "group", "Another class"))
     _ = write(ann, 1, "private", "A hunch")
 
     expect ann.get("/entries/1").int_at("notes.items.size") == 3
-    for other in [bo, join("ed", "editor"), admin()] {
+    for other in [bob, join("ed", "editor"), admin()] {
       seen = other.get("/entries/1/notes")
       expect seen.int_at("items.size") == 2 and seen.text_at("items.1.text") == "From Cox"
     }
@@ -32,11 +32,11 @@ test "an entry merges the shared notes, and the reader's own private ones" {
 
 test "withdrawing takes notes out of the entry, and leaves them with their author" {
   with_server(() => {
-    (ann, bo) = (join("ann"), join("bo"))
-    _ = (submit(ann, 1, 0, 1), submit(bo, 2, 2, 1))
+    (ann, bob) = (join("ann"), join("bob"))
+    _ = (submit(ann, 1, 0, 1), submit(bob, 2, 2, 1))
     _ = (write(ann, 1, "private", "A hunch"), write(ann, 1, "group", "A remark"), withdraw(ann, 1))
-    expect bo.get("/entries/1/notes").int_at("items.size") == 0
-    expect bo.get("/notes").int_at("items.size") == 0
+    expect bob.get("/entries/1/notes").int_at("items.size") == 0
+    expect bob.get("/notes").int_at("items.size") == 0
     expect ann.get("/notes").int_at("items.size") == 2
     expect write(ann, 1, "private", "Late").status() == 409
   })
@@ -44,14 +44,14 @@ test "withdrawing takes notes out of the entry, and leaves them with their autho
 
 test "a note has to say who may see it, and only its author deletes it" {
   with_server(() => {
-    (ann, bo) = (join("ann"), join("bo"))
+    (ann, bob) = (join("ann"), join("bob"))
     _ = submit(ann, 1, 0, 1)
     expect ann.post("/submissions/1/notes", `{"text":"A hunch"}`).status() == 400
     expect write(ann, 1, "group", "é".repeat(10_001)).status() == 400
-    expect write(bo, 1, "group", "Not mine").status() == 403
+    expect write(bob, 1, "group", "Not mine").status() == 403
 
     id = write(ann, 1, "group", "é".repeat(10_000)).text_at("id")
-    expect bo.delete("/notes/{id}").status() == 404 and ann.delete("/notes/{id}").status() == 204
+    expect bob.delete("/notes/{id}").status() == 404 and ann.delete("/notes/{id}").status() == 204
     expect ann.get("/notes").int_at("items.size") == 0
   })
 }
@@ -68,7 +68,7 @@ test "deleting a note leaves its author's others" {
 
 test "the database refuses to share a private note, or to give it to another member" {
   with_server(() => {
-    (ann, _) = (join("ann"), join("bo"))
+    (ann, _) = (join("ann"), join("bob"))
     _ = (submit(ann, 1, 0, 1), write(ann, 1, "private", "A hunch"))
     expect breaks("note_is_final", "update note set visibility = 'group'")
     expect breaks("note_is_final", "update note set member_id = 3")
@@ -87,20 +87,20 @@ test "nobody can tell that a private note exists, before or after a withdrawal" 
   set_time_limit(10m)
   is_withdrawn = each(false, true)
   two_worlds.run(with_server, worlds => {
-    (ann, bo, ed) = (join("ann"), join("bo"), join("ed", "editor"))
-    outsiders = [bo, ed, admin()]
-    _ = (submit(ann, 1, 0, 1), submit(bo, 2, 2, 1))
+    (ann, bob, ed) = (join("ann"), join("bob"), join("ed", "editor"))
+    outsiders = [bob, ed, admin()]
+    _ = (submit(ann, 1, 0, 1), submit(bob, 2, 2, 1))
     secret = worlds.secretly(owner: ann, outsiders, () => write(ann, 1, "private", "A hunch"))
     _ = (
       write(ann, 1, "group", "One"),
-      write(bo, 2, "group", "Two"),
-      write(bo, 2, "group", "Three"),
+      write(bob, 2, "group", "Two"),
+      write(bob, 2, "group", "Three"),
     )
     _ = ed.post("/submissions/1/examples", `{"point":{"x":1,"y":2}}`)
     _ = make_claim(ed, 1, "order", "2")
 
     // Both submissions get an example and a claim, and both members cite and collect Ann's.
-    for i, member in [ann, bo] {
+    for i, member in [ann, bob] {
       id = i + 1
       _ = member.post("/submissions/{id}/examples", `{"point":{"x":1,"y":2}}`)
       _ = (make_claim(member, id, "order", "{id}"), make_claim(member, id, "genus", "{id}"))
@@ -122,11 +122,11 @@ test "nobody can tell that a private note exists, before or after a withdrawal" 
 
 test "a search's page doesn't give away a private note on a later entry" {
   with_server(() => {
-    (ann, bo) = (join("ann"), join("bo"))
+    (ann, bob) = (join("ann"), join("bob"))
     _ = (submit(ann, 1, 0, 1), submit(ann, 1, 0, 2), write(ann, 1, "group", "A hunch"))
-    before = bo.get("/entries?text=hunch&limit=1")
+    before = bob.get("/entries?text=hunch&limit=1")
     _ = write(ann, 2, "private", "A hunch")
-    expect bo.get("/entries?text=hunch&limit=1").body == before.body
+    expect bob.get("/entries?text=hunch&limit=1").body == before.body
     expect ann.get("/entries?text=hunch&limit=1").body.contains("next")
   })
 }

@@ -10,18 +10,18 @@ import ./scenes {
 
 with scenarios, Keys, keys.KeyChecks = server_keys()
 
-// Ann claims that entry 1's order is 1, and Bo that it's 2. Returns them and an editor.
+// Ann claims that entry 1's order is 1, and Bob that it's 2. Returns them and an editor.
 fn start_dispute() -> (TestClient, TestClient, TestClient) {
-  (ann, bo) = (join("ann"), join("bo"))
-  _ = (submit(ann, 1, 0, 1), submit(bo, 2, 2, 1))
-  _ = (make_claim(ann, 1, "order", "1"), make_claim(bo, 2, "order", "2"))
-  (ann, bo, join("ed", "editor"))
+  (ann, bob) = (join("ann"), join("bob"))
+  _ = (submit(ann, 1, 0, 1), submit(bob, 2, 2, 1))
+  _ = (make_claim(ann, 1, "order", "1"), make_claim(bob, 2, "order", "2"))
+  (ann, bob, join("ed", "editor"))
 }
 
 test "an editor's ruling settles a conflict, and a later one can reverse it" {
   with_server(() => {
-    (ann, bo, ed) = start_dispute()
-    expect rule(bo, 1, "order", "2", ["1"]).status() == 403
+    (ann, bob, ed) = start_dispute()
+    expect rule(bob, 1, "order", "2", ["1"]).status() == 403
     expect rule(ed, 1, "Order", "1", ["2"]).int_at("editor_id") == 4
     expect standings(ann, 1) == ["accepted", "overruled"]
     expect ed.get("/conflicts").json_at("items") == "[]"
@@ -49,8 +49,8 @@ test "a ruling that's been replaced stays on record, and accepts nothing" {
 
 test "a claim that the editor hadn't seen stays in conflict" {
   with_server(() => {
-    (ann, bo, ed) = start_dispute()
-    _ = (submit(bo, 5, 4, 1), make_claim(bo, 3, "order", "3"), rule(ed, 1, "order", "1", ["2"]))
+    (ann, bob, ed) = start_dispute()
+    _ = (submit(bob, 5, 4, 1), make_claim(bob, 3, "order", "3"), rule(ed, 1, "order", "1", ["2"]))
     expect standings(ann, 1) == ["accepted", "overruled", "disputed"]
     expect ed.get("/conflicts").json_at("items.0.values") == `["1","3"]`
   })
@@ -58,9 +58,9 @@ test "a claim that the editor hadn't seen stays in conflict" {
 
 test "a new claim against a ruling goes to the editors, even once the winner has withdrawn" {
   with_server(() => {
-    (ann, bo, ed) = start_dispute()
-    _ = (rule(ed, 1, "order", "1", ["2"]), withdraw(ann, 1), submit(bo, 5, 4, 1))
-    expect make_claim(bo, 3, "order", "2").text_at("standing") == "disputed"
+    (ann, bob, ed) = start_dispute()
+    _ = (rule(ed, 1, "order", "1", ["2"]), withdraw(ann, 1), submit(bob, 5, 4, 1))
+    expect make_claim(bob, 3, "order", "2").text_at("standing") == "disputed"
     expect ed.get("/conflicts").json_at("items.0.values") == `["1","2"]`
   })
 }
@@ -68,10 +68,10 @@ test "a new claim against a ruling goes to the editors, even once the winner has
 // The same two values are in dispute three times: as entry 1's order, as its genus, and as entry
 // 2's order. Returns an editor.
 fn start_three_disputes() -> TestClient {
-  (ann, bo, ed) = start_dispute()
-  _ = (make_claim(ann, 1, "genus", "1"), make_claim(bo, 2, "genus", "2"))
-  _ = (submit(ann, 1, 0, 2), submit(bo, 2, 0, 1))
-  _ = (make_claim(ann, 3, "order", "1"), make_claim(bo, 4, "order", "2"))
+  (ann, bob, ed) = start_dispute()
+  _ = (make_claim(ann, 1, "genus", "1"), make_claim(bob, 2, "genus", "2"))
+  _ = (submit(ann, 1, 0, 2), submit(bob, 2, 0, 1))
+  _ = (make_claim(ann, 3, "order", "1"), make_claim(bob, 4, "order", "2"))
   ed
 }
 
@@ -158,9 +158,9 @@ test "a ruling keeps all of up to 100 values, and one with more changes nothing"
 test "a conflict with more values than one ruling can reject is settled by two" {
   set_time_limit(5m)
   with_server(() => {
-    (ann, bo, ed) = start_dispute()
+    (ann, bob, ed) = start_dispute()
     for id in 3..=102 {
-      _ = (submit(bo, 1, 0, 1), make_claim(bo, id, "order", "{id}"))
+      _ = (submit(bob, 1, 0, 1), make_claim(bob, id, "order", "{id}"))
     }
 
     _ = rule(ed, 1, "order", "1", List.filled_by(100, i => "{i + 2}"))

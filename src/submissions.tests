@@ -8,10 +8,10 @@ with scenarios, Keys, keys.KeyChecks = server_keys()
 
 test "equivalent forms share an entry, and others don't" {
   with_server(() => {
-    (ann, bo) = (join("ann"), join("bo"))
+    (ann, bob) = (join("ann"), join("bob"))
     first = submit(ann, 2, 1, 3)
-    same = submit(bo, 6, 5, 2)
-    mirror = submit(bo, 2, -1, 3)
+    same = submit(bob, 6, 5, 2)
+    mirror = submit(bob, 2, -1, 3)
     expect same.json_at("form") == `{"a":6,"b":5,"c":2}`
     expect same.json_at("reduced") == `{"a":2,"b":-1,"c":3}`
     expect same.json_at("substitution") == `{"p":1,"q":1,"r":-1,"s":0}`
@@ -47,7 +47,7 @@ test "a form is refused unless it's positive definite and within the limit" {
 
 test "members who submit one class at once all get the same entry" {
   with_server(() => {
-    members = [join("ann"), join("bo"), join("cy"), join("di")]
+    members = [join("ann"), join("bob"), join("cy"), join("di")]
     entries = tasks.map_index(4, k => submit(members[k], 1, 2 * k, k * k + 1).int_at("entry_id"))
     expect entries.all(id => id == entries[0])
   })
@@ -79,7 +79,7 @@ test "only its author withdraws a submission, and only once" {
   with_server(() => {
     ann = join("ann")
     id = submit(ann, 2, 2, 1).int_at("id")
-    for other in [join("bo"), join("ed", "editor"), admin()] {
+    for other in [join("bob"), join("ed", "editor"), admin()] {
       expect withdraw(other, id).status() == 403
     }
 
@@ -93,15 +93,15 @@ test "only its author withdraws a submission, and only once" {
 
 test "a withdrawn submission leaves its entry, which keeps its place" {
   with_server(() => {
-    (ann, bo) = (join("ann"), join("bo"))
-    (hers, his) = (submit(ann, 2, 2, 1).int_at("id"), submit(bo, 1, 0, 1).int_at("id"))
+    (ann, bob) = (join("ann"), join("bob"))
+    (hers, his) = (submit(ann, 2, 2, 1).int_at("id"), submit(bob, 1, 0, 1).int_at("id"))
     _ = withdraw(ann, hers)
-    entry = bo.get("/entries/1")
+    entry = bob.get("/entries/1")
     expect entry.int_at("versions.items.size") == 1 and entry.int_at("versions.items.0.id") == his
     expect not entry.contains("ann")
 
-    _ = withdraw(bo, his)
-    expect bo.get("/entries/1").int_at("versions.items.size") == 0
+    _ = withdraw(bob, his)
+    expect bob.get("/entries/1").int_at("versions.items.size") == 0
     expect submit(ann, 10, 34, 29).int_at("entry_id") == 1
   })
 }
