@@ -3,8 +3,8 @@ import keys
 import tasks
 import server/scenarios { TestClient }
 import ./scenes {
-  characters, column, invisible_ranges, invisibles, join, make_claim, rule, server_keys, standings,
-  submit, with_server, withdraw,
+  characters, column, invisible_ranges, invisibles, join, make_claim, open_conflicts, rule,
+  server_keys, standings, submit, with_server, withdraw,
 }
 
 with scenarios, Keys, keys.KeyChecks = server_keys()
@@ -15,10 +15,10 @@ test "claims conflict when they give one property of one entry different values"
     _ = (submit(ann, 2, 1, 3), submit(bob, 3, -1, 2), submit(bob, 1, 0, 1))
     _ = (make_claim(ann, 1, "order", "3"), make_claim(bob, 2, "Order", " 3"))
     _ = (make_claim(ann, 1, "class number", "3"), make_claim(bob, 3, "class number", "1"))
-    expect ed.get("/conflicts").json_at("items") == "[]"
+    expect open_conflicts(ed) == "[]"
 
     expect make_claim(bob, 2, "Class  Number", "2").text_at("standing") == "disputed"
-    expect ed.get("/conflicts").json_at("items")
+    expect open_conflicts(ed)
       == `[{"entry_id":1,"property":"class number","values":["2","3"],`
         + `"written":["class number","Class  Number"],"computed":"3"}]`
     expect standings(ann, 1) == ["undisputed", "undisputed", "disputed", "disputed"]
@@ -46,7 +46,7 @@ test "a soft hyphen that's pasted from a paper doesn't hide a conflict" {
     (ann, bob) = (join("ann"), join("bob"))
     _ = (submit(ann, 1, 0, 1), submit(bob, 2, 2, 1))
     _ = (make_claim(ann, 1, "class number", "1"), make_claim(bob, 2, "class num\u{ad}ber", "2"))
-    expect join("ed", "editor").get("/conflicts").json_at("items")
+    expect open_conflicts(join("ed", "editor"))
       == `[{"entry_id":1,"property":"class number","values":["1","2"],`
         + "\"written\":[\"class number\",\"class num\u{ad}ber\"],\"computed\":\"1\"\}]"
   })
@@ -92,7 +92,7 @@ test "a conflict ends when one side is deleted or withdrawn" {
     expect ann.delete("/claims/2").status() == 404 and ed.delete("/claims/2").status() == 404
     if each(true, false) { _ = bob.delete("/claims/2") } else { _ = withdraw(bob, 2) }
 
-    expect ed.get("/conflicts").json_at("items") == "[]"
+    expect open_conflicts(ed) == "[]"
     expect standings(ann, 1) == ["undisputed"]
   })
 }
@@ -141,7 +141,7 @@ test "a claim about H(D) isn't quoted as one about h(d)" {
 
     _ = bob.delete("/claims/2")
     expect make_claim(bob, 2, "Hurwitz class number", "4/3").status() == 201
-    expect ed.get("/conflicts").json_at("items") == "[]"
+    expect open_conflicts(ed) == "[]"
   })
 }
 
@@ -202,7 +202,7 @@ test "a space before a bracket doesn't hide a conflict" {
     _ = (make_claim(ann, 1, "r(7)", "4"), make_claim(bob, 2, "r (7)", "2"))
     expect standings(ann, 1) == ["disputed", "disputed"]
     expect column(ann.get("/entries/1/claims"), "property") == ["r(7)", "r(7)"]
-    expect ed.get("/conflicts").json_at("items")
+    expect open_conflicts(ed)
       == `[{"entry_id":1,"property":"r(7)","values":["2","4"],"written":["r(7)","r (7)"],`
         + `"computed":null}]`
 
@@ -210,7 +210,7 @@ test "a space before a bracket doesn't hide a conflict" {
     expect ruled.status() == 201 and ruled.text_at("property") == "r(7)"
     expect standings(ann, 1) == ["accepted", "overruled"]
     expect ann.get("/entries/1/claims").text_at("items.1.written") == "r (7)"
-    expect ed.get("/conflicts").json_at("items") == "[]"
+    expect open_conflicts(ed) == "[]"
   })
 }
 
@@ -277,7 +277,7 @@ test "a control character that's pasted from a paper doesn't hide a conflict" {
 
     expect rule(ed, 1, "class\x00 number", "3", ["2"]).status() == 400
     expect rule(ed, 1, "class\u{7f} number", "3", ["2"]).status() == 201
-    expect ed.get("/conflicts").json_at("items") == "[]"
+    expect open_conflicts(ed) == "[]"
   })
 }
 

@@ -1,13 +1,12 @@
 import keys
 import tasks
-import server/scenarios { TestClient }
+import server/scenarios
 import ./scenes {
-  breaks, column, join, make_claim, rule, server_keys, standings, submit, with_server, withdraw,
+  breaks, column, join, make_claim, open_conflicts, rule, server_keys, standings, submit,
+  with_server, withdraw,
 }
 
 with scenarios, Keys, keys.KeyChecks = server_keys()
-
-fn conflicts(editor: TestClient) -> Text { editor.get("/conflicts").json_at("items") }
 
 test "a wrong class number is disputed, though no other claim on its entry differs" {
   with_server(() => {
@@ -18,7 +17,7 @@ test "a wrong class number is disputed, though no other claim on its entry diffe
 
     wrong = make_claim(bob, 2, "Class Number", "2")
     expect wrong.status() == 201 and wrong.text_at("standing") == "disputed"
-    expect conflicts(ed)
+    expect open_conflicts(ed)
       == `[{"entry_id":2,"property":"class number","values":["2","3"],`
         + `"written":["Class Number"],"computed":"3"}]`
     expect ann.get("/entries/2").json_at("claims.items.0") == wrong.body
@@ -32,7 +31,7 @@ test "a wrong class number is disputed, though no other claim on its entry diffe
       }
     }
 
-    expect conflicts(ed) == "[]" and standings(ann, 1) == ["undisputed"]
+    expect open_conflicts(ed) == "[]" and standings(ann, 1) == ["undisputed"]
   })
 }
 
@@ -43,11 +42,11 @@ test "once an editor has ruled, the computed value is only shown" {
     expect make_claim(ann, 1, "order", "three").text_at("standing") == "disputed"
 
     _ = rule(ed, 1, "order", "three", [])
-    expect standings(ann, 1) == ["accepted"] and conflicts(ed) == "[]"
+    expect standings(ann, 1) == ["accepted"] and open_conflicts(ed) == "[]"
     expect column(ann.get("/entries/1/claims"), "computed") == ["3"]
 
     _ = make_claim(bob, 2, "order", "6")
-    expect conflicts(ed)
+    expect open_conflicts(ed)
       == `[{"entry_id":1,"property":"order","values":["6","three"],"written":["order"],`
         + `"computed":"3"}]`
   })

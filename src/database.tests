@@ -8,7 +8,8 @@ import server/test_db
 import ./claims { normal_property }
 import ./main
 import ./scenes {
-  admin, characters, column, invisible_ranges, invisibles, rule, server_keys, standings,
+  admin, characters, column, invisible_ranges, invisibles, open_conflicts, rule, server_keys,
+  standings,
 }
 
 with scenarios, Keys, keys.KeyChecks = server_keys()
@@ -35,7 +36,7 @@ const with_odd_spaces: Sql = """
 
 test "claims and rulings that were saved with odd spaces meet the others" {
   after_upgrade([two_submissions, with_odd_spaces], () => {
-    expect admin().get("/conflicts").json_at("items")
+    expect open_conflicts(admin())
       == `[{"entry_id":1,"property":"class number","values":["1","1 or 2"],`
         + `"written":["class number"],"computed":"1"}]`
     entry = admin().get("/entries/1")
@@ -56,7 +57,7 @@ test "an editor can settle a conflict between claims that kept an odd spelling" 
   after_upgrade([two_submissions, with_both_spellings], () => {
     listed = admin().get("/conflicts").text_at("items.0.property")
     expect rule(admin(), 1, listed, "C1", ["C2"]).status() == 201
-    expect admin().get("/conflicts").json_at("items") == "[]"
+    expect open_conflicts(admin()) == "[]"
   })
 }
 
@@ -195,7 +196,7 @@ test "a submission's oldest claim gets the normal spelling if it's free, and the
       == ["r (7)", "r(7)", "r(7)", "r (7)", "r(5)", "r\u{a0}(5)"]
     expect column(admin().get("/conflicts"), "property") == ["r (7)"]
     expect rule(admin(), 1, "r (7)", "0", ["2"]).text_at("property") == "r (7)"
-    expect admin().get("/conflicts").json_at("items") == "[]"
+    expect open_conflicts(admin()) == "[]"
   })
 }
 
@@ -611,7 +612,7 @@ test "an editor can settle each conflict that an upgrade leaves, as it's listed"
       expect rule(admin(), 1, property, accepted, rejected).text_at("property") == property
     }
 
-    expect admin().get("/conflicts").json_at("items") == "[]"
+    expect open_conflicts(admin()) == "[]"
   })
 }
 

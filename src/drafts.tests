@@ -1,7 +1,7 @@
 import keys
 import tasks
 import server/scenarios { Reply, TestClient }
-import ./scenes { breaks, ids, join, server_keys, submit, with_server, withdraw }
+import ./scenes { breaks, ids, join, post_note, server_keys, submit, with_server, withdraw }
 
 with scenarios, Keys, keys.KeyChecks = server_keys()
 
@@ -32,7 +32,7 @@ test "a citation outlasts the withdrawal of an entry's only submission" {
   with_server(() => {
     (ann, bob) = (join("ann"), join("bob"))
     submitted = submit(ann, 10, 34, 29)
-    _ = ann.post("/submissions/1/notes", `{"visibility":"private","text":"A hunch"}`)
+    _ = post_note(ann, 1, "private", "A hunch")
     draft = start_draft(bob)
     _ = (cite(bob, draft, 1), withdraw(ann, 1))
 

@@ -1,26 +1,21 @@
-import json
 import keys
-import server/scenarios { Reply, TestClient, anonymous }
+import server/scenarios { anonymous }
 import ./scenes {
-  admin, breaks, column, found, join, make_claim, server_keys, submit, with_server, withdraw,
+  admin, breaks, column, found, join, make_claim, open_conflicts, post_example, server_keys, submit,
+  with_server, withdraw,
 }
 
 with scenarios, Keys, keys.KeyChecks = server_keys()
-
-fn try_point(member: TestClient, submission_id: Int, x: Int, y: Int, more: Str = "") -> Reply {
-  point = json.object().put("x", x).put("y", y).finish()
-  member.post("/submissions/{submission_id}/examples", "\{\"point\":{point}{more}}")
-}
 
 test "an entry shows everyone's examples in the reduced form's coordinates" {
   with_server(() => {
     (ann, bob) = (join("ann"), join("bob"))
     _ = (submit(ann, 6, 5, 2), submit(bob, 2, -1, 3), submit(bob, 1, 0, 1))
-    added = try_point(ann, 1, 1, 2, `,"value":"24","comment":"A first try."`)
+    added = post_example(ann, 1, 1, 2, value: 24, comment: "A first try.")
     expect added.json_at("point") == `{"x":1,"y":2}`
     expect added.json_at("reduced_point") == `{"x":3,"y":-1}` and added.json_at("value") == `"24"`
     expect added.text_at("comment") == "A first try."
-    _ = (try_point(bob, 2, 3, -1), try_point(bob, 3, 1, 1))
+    _ = (post_example(bob, 2, 3, -1), post_example(bob, 3, 1, 1))
 
     examples = bob.get("/entries/1/examples")
     expect examples.int_at("items.size") == 2 and examples.json_at("items.0") == added.body
@@ -33,10 +28,10 @@ test "the largest examples are exact, and larger ones are refused" {
   with_server(() => {
     (ann, most) = (join("ann"), 1_000_000_000)
     _ = (submit(ann, most, most, most), submit(ann, 165_580_141, 535_828_592, 433_494_437))
-    expect try_point(ann, 1, most, most).text_at("value") == "3000000000000000000000000000"
-    expect try_point(ann, 2, most, most - 1).text_at("value") == "1134903168597182534433494437"
-    expect try_point(ann, 1, most + 1, 0).status() == 400
-    expect try_point(ann, 1, 0, -most - 1).status() == 400
+    expect post_example(ann, 1, most, most).text_at("value") == "3000000000000000000000000000"
+    expect post_example(ann, 2, most, most - 1).text_at("value") == "1134903168597182534433494437"
+    expect post_example(ann, 1, most + 1, 0).status() == 400
+    expect post_example(ann, 1, 0, -most - 1).status() == 400
   })
 }
 
@@ -44,8 +39,10 @@ test "a value that was worked out wrongly is refused" {
   with_server(() => {
     ann = join("ann")
     _ = submit(ann, 6, 5, 2)
-    expect try_point(ann, 1, 1, 2, `,"value":"25"`).status() == 422
-    expect try_point(ann, 1, 1, 2, `,"value":24`).status() == 201
+    expect post_example(ann, 1, 1, 2, value: 25).status() == 422
+
+    // A value may also be sent without quotes.
+    expect ann.post("/submissions/1/examples", `{"point":{"x":1,"y":2},"value":24}`).status() == 201
   })
 }
 
@@ -53,14 +50,14 @@ test "examples are their author's, and leave with their submission" {
   with_server(() => {
     (ann, bob) = (join("ann"), join("bob"))
     _ = submit(ann, 1, 0, 1)
-    _ = (try_point(ann, 1, 1, 2), try_point(ann, 1, 3, 4))
-    expect try_point(bob, 1, 1, 1).status() == 403 and try_point(ann, 9, 1, 1).status() == 404
+    _ = (post_example(ann, 1, 1, 2), post_example(ann, 1, 3, 4))
+    expect post_example(bob, 1, 1, 1).status() == 403 and post_example(ann, 9, 1, 1).status() == 404
     expect bob.delete("/examples/1").status() == 404 and ann.delete("/examples/1").status() == 204
     expect bob.get("/entries/1/examples").int_at("items.size") == 1
 
     _ = withdraw(ann, 1)
     expect bob.get("/entries/1/examples").int_at("items.size") == 0
-    expect try_point(ann, 1, 1, 1).status() == 409
+    expect post_example(ann, 1, 1, 1).status() == 409
   })
 }
 
@@ -68,7 +65,7 @@ test "only its author can still read a withdrawn version's examples and claims" 
   with_server(() => {
     (ann, bob, ed) = (join("ann"), join("bob"), join("ed", "editor"))
     _ = submit(ann, 6, 5, 2)
-    added = try_point(ann, 1, 1, 2, `,"comment":"by hand"`)
+    added = post_example(ann, 1, 1, 2, comment: "by hand")
     made = make_claim(ann, 1, "order", "2")
     expect made.text_at("standing") == "disputed" and made.text_at("computed") == "3"
     expect ann.get("/claims").status() == 200
@@ -90,7 +87,7 @@ test "only its author can still read a withdrawn version's examples and claims" 
       for other in [bob, ed, admin()] { expect other.get("/{list}").json_at("items") == "[]" }
     }
 
-    expect ed.get("/conflicts").json_at("items") == "[]" and found(ann, "by hand").is_empty()
+    expect open_conflicts(ed) == "[]" and found(ann, "by hand").is_empty()
     expect ann.delete("/claims/1").status() == 204 and ann.get("/claims").json_at("items") == "[]"
   })
 }
@@ -99,7 +96,7 @@ test "a member's own examples come oldest first, a page at a time" {
   with_server(() => {
     ann = join("ann")
     _ = (submit(ann, 1, 0, 1), submit(ann, 1, 0, 1))
-    _ = (try_point(ann, 1, 1, 0), try_point(ann, 2, 1, 1), try_point(ann, 1, 2, 1))
+    _ = (post_example(ann, 1, 1, 0), post_example(ann, 2, 1, 1), post_example(ann, 1, 2, 1))
     _ = withdraw(ann, 1)
 
     first = ann.get("/examples?limit=2")
@@ -115,7 +112,7 @@ const add_row: Sql = "insert into example (submission_id, x, y, reduced_x, reduc
 test "the database refuses an example whose value differs in either form" {
   with_server(() => {
     ann = join("ann")
-    _ = (submit(ann, 6, 5, 2), try_point(ann, 1, 1, 2))
+    _ = (submit(ann, 6, 5, 2), post_example(ann, 1, 1, 2))
     expect breaks("example_keeps_its_value", "{add_row} values (1, 1, 2, 3, 1, 24)")
     expect breaks("example_keeps_its_value", "{add_row} values (1, 1, 1, 3, -1, 24)")
     expect breaks("example_is_final", "update example set reduced_y = 1")

@@ -5,7 +5,9 @@ import server/access_test { Customer }
 import server/request_search
 import server/scenarios { TestClient }
 import server/test_db
-import ./scenes { join, make_claim, rule, server_keys, submit, with_server, withdraw }
+import ./scenes {
+  join, make_claim, post_example, post_note, rule, server_keys, submit, with_server, withdraw,
+}
 
 with scenarios, Keys, keys.KeyChecks = server_keys()
 
@@ -18,11 +20,10 @@ fn contribute(member: TestClient, name: Str) -> Ids {
   _ = member.get("/lookup?a=2&b=2&c=1")
   _ = (member.get("/discriminants/-4"), member.get("/discriminants/-4/classes"))
   _ = member.get("/compose?a=2&b=2&c=1&a2=1&b2=0&c2=1")
-  _ = member.post("/submissions/{id}/examples", `{"point":{"x":1,"y":2}}`)
+  _ = post_example(member, id, 1, 2)
   _ = make_claim(member, id, "order", name)
   for visibility in ["private", "group"] {
-    note = json.object().put("visibility", visibility).put("text", "{name}'s {visibility} note")
-    _ = member.post("/submissions/{id}/notes", note.finish())
+    _ = post_note(member, id, visibility, "{name}'s {visibility} note")
   }
 
   _ = member.get("/entries?text=note")
@@ -41,9 +42,7 @@ fn set_up_group(name: Str) -> Customer {
   _ = rule(editor, 1, "order", name, [])
 
   withdrawn = submit(author, 5, 4, 1).int_at("id")
-  example = json.object().object("point", json.object().put("x", 1).put("y", 2))
-  comment = "{name}'s withdrawn comment"
-  _ = author.post("/submissions/{withdrawn}/examples", example.put("comment", comment).finish())
+  _ = post_example(author, withdrawn, 1, 2, comment: "{name}'s withdrawn comment")
   _ = make_claim(author, withdrawn, "order", "{name}'s withdrawn value")
   _ = withdraw(author, withdrawn)
 

@@ -4,7 +4,8 @@ import json
 import keys
 import server/scenarios { Reply, TestClient }
 import ./scenes {
-  column, found, ids, join, make_claim, rule, server_keys, standings, submit, with_server, withdraw,
+  column, found, ids, join, make_claim, open_conflicts, post_example, post_note, rule, server_keys,
+  standings, submit, with_server, withdraw,
 }
 
 with scenarios, Keys, keys.KeyChecks = server_keys()
@@ -132,12 +133,9 @@ fn Model.run(edit self, step: Step) {
 fn Model.attach(edit self, version: Int, content: Content) {
   Version { id, author, is_live, .. } = @versions[version]
   reply = @send(author, 403, client => match content {
-    :example =>
-      client.post("/submissions/{id}/examples", `{"point":{"x":1,"y":2},"comment":"A try"}`)
-    :note(is_private) => {
-      body = json.object().put("visibility", if is_private { "private" } else { "group" })
-      client.post("/submissions/{id}/notes", body.put("text", "A thought").finish())
-    }
+    :example => post_example(client, id, 1, 2, comment: "A try")
+    :note(is_private) =>
+      post_note(client, id, if is_private { "private" } else { "group" }, "A thought")
     :held(new) => make_claim(client, id, new.written(), "{new.value}")
   })
 
@@ -365,7 +363,7 @@ fn Model.compare(self) {
     }
   }
 
-  expect @editor.get("/conflicts").json_at("items") == "[{conflicts.join(",")}]"
+  expect open_conflicts(@editor) == "[{conflicts.join(",")}]"
 }
 
 // ## Tests

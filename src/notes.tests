@@ -1,26 +1,21 @@
-import json
 import keys
-import server/scenarios { Reply, TestClient, wait }
+import server/scenarios { wait }
 import server/two_worlds
 import ./scenes {
-  admin, breaks, join, make_claim, rule, server_keys, submit, with_server, withdraw,
+  admin, breaks, join, make_claim, post_example, post_note, rule, server_keys, submit, with_server,
+  withdraw,
 }
 
 with scenarios, Keys, keys.KeyChecks = server_keys()
-
-fn write(member: TestClient, submission_id: Int, visibility: Str, text: Str) -> Reply {
-  body = json.object().put("visibility", visibility).put("text", text).finish()
-  member.post("/submissions/{submission_id}/notes", body)
-}
 
 test "an entry merges the shared notes, and the reader's own private ones" {
   with_server(() => {
     (ann, bob) = (join("ann"), join("bob"))
     _ = (submit(ann, 1, 0, 1), submit(bob, 10, 34, 29), submit(bob, 1, 0, 2))
-    _ = write(ann, 1, "group", "Sums of two squares")
+    _ = post_note(ann, 1, "group", "Sums of two squares")
     wait(1s)
-    _ = (write(bob, 2, "group", "From Cox"), write(bob, 3, "group", "Another class"))
-    _ = write(ann, 1, "private", "A hunch")
+    _ = (post_note(bob, 2, "group", "From Cox"), post_note(bob, 3, "group", "Another class"))
+    _ = post_note(ann, 1, "private", "A hunch")
 
     expect ann.get("/entries/1").int_at("notes.items.size") == 3
     for other in [bob, join("ed", "editor"), admin()] {
@@ -34,11 +29,15 @@ test "withdrawing takes notes out of the entry, and leaves them with their autho
   with_server(() => {
     (ann, bob) = (join("ann"), join("bob"))
     _ = (submit(ann, 1, 0, 1), submit(bob, 2, 2, 1))
-    _ = (write(ann, 1, "private", "A hunch"), write(ann, 1, "group", "A remark"), withdraw(ann, 1))
+    _ = (
+      post_note(ann, 1, "private", "A hunch"),
+      post_note(ann, 1, "group", "A remark"),
+      withdraw(ann, 1),
+    )
     expect bob.get("/entries/1/notes").int_at("items.size") == 0
     expect bob.get("/notes").int_at("items.size") == 0
     expect ann.get("/notes").int_at("items.size") == 2
-    expect write(ann, 1, "private", "Late").status() == 409
+    expect post_note(ann, 1, "private", "Late").status() == 409
   })
 }
 
@@ -47,10 +46,10 @@ test "a note has to say who may see it, and only its author deletes it" {
     (ann, bob) = (join("ann"), join("bob"))
     _ = submit(ann, 1, 0, 1)
     expect ann.post("/submissions/1/notes", `{"text":"A hunch"}`).status() == 400
-    expect write(ann, 1, "group", "é".repeat(10_001)).status() == 400
-    expect write(bob, 1, "group", "Not mine").status() == 403
+    expect post_note(ann, 1, "group", "é".repeat(10_001)).status() == 400
+    expect post_note(bob, 1, "group", "Not mine").status() == 403
 
-    id = write(ann, 1, "group", "é".repeat(10_000)).text_at("id")
+    id = post_note(ann, 1, "group", "é".repeat(10_000)).text_at("id")
     expect bob.delete("/notes/{id}").status() == 404 and ann.delete("/notes/{id}").status() == 204
     expect ann.get("/notes").int_at("items.size") == 0
   })
@@ -60,7 +59,7 @@ test "deleting a note leaves its author's others" {
   with_server(() => {
     ann = join("ann")
     _ = submit(ann, 1, 0, 1)
-    (kept, gone) = (write(ann, 1, "private", "A hunch"), write(ann, 1, "private", "A slip"))
+    (kept, gone) = (post_note(ann, 1, "private", "A hunch"), post_note(ann, 1, "private", "A slip"))
     expect ann.delete("/notes/{gone.text_at("id")}").status() == 204
     expect ann.get("/notes").json_at("items") == "[{kept.body}]"
   })
@@ -69,7 +68,7 @@ test "deleting a note leaves its author's others" {
 test "the database refuses to share a private note, or to give it to another member" {
   with_server(() => {
     (ann, _) = (join("ann"), join("bob"))
-    _ = (submit(ann, 1, 0, 1), write(ann, 1, "private", "A hunch"))
+    _ = (submit(ann, 1, 0, 1), post_note(ann, 1, "private", "A hunch"))
     expect breaks("note_is_final", "update note set visibility = 'group'")
     expect breaks("note_is_final", "update note set member_id = 3")
     expect breaks(
@@ -90,19 +89,19 @@ test "nobody can tell that a private note exists, before or after a withdrawal" 
     (ann, bob, ed) = (join("ann"), join("bob"), join("ed", "editor"))
     outsiders = [bob, ed, admin()]
     _ = (submit(ann, 1, 0, 1), submit(bob, 2, 2, 1))
-    secret = worlds.secretly(owner: ann, outsiders, () => write(ann, 1, "private", "A hunch"))
+    secret = worlds.secretly(owner: ann, outsiders, () => post_note(ann, 1, "private", "A hunch"))
     _ = (
-      write(ann, 1, "group", "One"),
-      write(bob, 2, "group", "Two"),
-      write(bob, 2, "group", "Three"),
+      post_note(ann, 1, "group", "One"),
+      post_note(bob, 2, "group", "Two"),
+      post_note(bob, 2, "group", "Three"),
     )
-    _ = ed.post("/submissions/1/examples", `{"point":{"x":1,"y":2}}`)
+    _ = post_example(ed, 1, 1, 2)
     _ = make_claim(ed, 1, "order", "2")
 
     // Both submissions get an example and a claim, and both members cite and collect Ann's.
     for i, member in [ann, bob] {
       id = i + 1
-      _ = member.post("/submissions/{id}/examples", `{"point":{"x":1,"y":2}}`)
+      _ = post_example(member, id, 1, 2)
       _ = (make_claim(member, id, "order", "{id}"), make_claim(member, id, "genus", "{id}"))
       _ = member.post("/drafts", `{"title":"A survey"}`)
       _ = member.post("/collections", `{"title":"Favorites"}`)
@@ -123,9 +122,9 @@ test "nobody can tell that a private note exists, before or after a withdrawal" 
 test "a search's page doesn't give away a private note on a later entry" {
   with_server(() => {
     (ann, bob) = (join("ann"), join("bob"))
-    _ = (submit(ann, 1, 0, 1), submit(ann, 1, 0, 2), write(ann, 1, "group", "A hunch"))
+    _ = (submit(ann, 1, 0, 1), submit(ann, 1, 0, 2), post_note(ann, 1, "group", "A hunch"))
     before = bob.get("/entries?text=hunch&limit=1")
-    _ = write(ann, 2, "private", "A hunch")
+    _ = post_note(ann, 2, "private", "A hunch")
     expect bob.get("/entries?text=hunch&limit=1").body == before.body
     expect ann.get("/entries?text=hunch&limit=1").body.contains("next")
   })

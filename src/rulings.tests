@@ -5,7 +5,8 @@ import tasks
 import server/scenarios { TestClient }
 import ./claims { TypedProperty, normal_property }
 import ./scenes {
-  breaks, join, make_claim, rule, server_keys, standings, submit, with_server, withdraw,
+  breaks, join, make_claim, open_conflicts, rule, server_keys, standings, submit, with_server,
+  withdraw,
 }
 
 with scenarios, Keys, keys.KeyChecks = server_keys()
@@ -24,7 +25,7 @@ test "an editor's ruling settles a conflict, and a later one can reverse it" {
     expect rule(bob, 1, "order", "2", ["1"]).status() == 403
     expect rule(ed, 1, "Order", "1", ["2"]).int_at("editor_id") == 4
     expect standings(ann, 1) == ["accepted", "overruled"]
-    expect ed.get("/conflicts").json_at("items") == "[]"
+    expect open_conflicts(ed) == "[]"
 
     _ = rule(ed, 1, "order", "2", ["1"])
     expect standings(ann, 1) == ["overruled", "accepted"]
@@ -81,7 +82,7 @@ test "a ruling leaves other properties and other entries in dispute" {
     expect rule(ed, 1, "order", "1", ["2"]).status() == 201
     expect standings(ed, 1) == ["accepted", "overruled", "disputed", "disputed"]
     expect standings(ed, 2) == ["disputed", "disputed"]
-    expect ed.get("/conflicts").json_at("items")
+    expect open_conflicts(ed)
       == `[{"entry_id":1,"property":"genus","values":["1","2"],"written":["genus"],"computed":null},`
         + `{"entry_id":2,"property":"order","values":["1","2"],"written":["order"],"computed":"1"}]`
   })
@@ -167,7 +168,7 @@ test "a conflict with more values than one ruling can reject is settled by two" 
     expect ed.get("/conflicts").json_at("items.0.values") == `["1","102"]`
 
     _ = rule(ed, 1, "order", "1", ["102"])
-    expect ed.get("/conflicts").json_at("items") == "[]"
+    expect open_conflicts(ed) == "[]"
     expect standings(ann, 1)[..2] == ["accepted", "overruled"]
   })
 }

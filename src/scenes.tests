@@ -38,6 +38,27 @@ pub fn withdraw(member: TestClient, submission_id: Int) -> Reply {
   member.post("/submissions/{submission_id}/withdrawal", "")
 }
 
+// Its fields have no limits, so a test can send a point that has to be refused.
+data SentPoint { x: Int, y: Int }
+data SentExample is json.Json { point: SentPoint, value: i128?, comment: Text? }
+
+pub fn post_example(
+  member: TestClient,
+  submission_id: Int,
+  x: Int,
+  y: Int,
+  value: i128? = none,
+  comment: Text? = none,
+) -> Reply {
+  body = json.encode(SentExample { point: SentPoint { x, y }, value, comment })
+  member.post("/submissions/{submission_id}/examples", body)
+}
+
+pub fn post_note(member: TestClient, submission_id: Int, visibility: Str, text: Str) -> Reply {
+  body = json.object().put("visibility", visibility).put("text", text).finish()
+  member.post("/submissions/{submission_id}/notes", body)
+}
+
 pub fn make_claim(member: TestClient, submission_id: Int, property: Str, value: Str) -> Reply {
   body = json.object().put("property", property).put("value", value).finish()
   member.post("/submissions/{submission_id}/claims", body)
@@ -97,6 +118,9 @@ pub fn found(reader: TestClient, text: Str) -> List<(Int, Int)> {
 pub fn standings(reader: TestClient, entry_id: Int) -> List<Text> {
   column(reader.get("/entries/{entry_id}/claims"), "standing")
 }
+
+// The first page of conflicts, as a JSON list.
+pub fn open_conflicts(editor: TestClient) -> Text { editor.get("/conflicts").json_at("items") }
 
 // Goes around the server, to try a rule that no route should be able to break.
 pub fn breaks(rule_name: Str, statement: sql.Statement) -> Bool {

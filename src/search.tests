@@ -1,28 +1,23 @@
-import json
 import keys
-import server/scenarios { Reply, TestClient }
+import server/scenarios
 import server/test_db
 import ./database
 import ./main
-import ./scenes { admin, found, ids, join, make_claim, server_keys, submit, with_server, withdraw }
+import ./scenes {
+  admin, found, ids, join, make_claim, post_example, post_note, server_keys, submit, with_server,
+  withdraw,
+}
 
 with scenarios, Keys, keys.KeyChecks = server_keys()
-
-fn write(member: TestClient, submission_id: Int, text: Str, visibility: Str = "group") -> Reply {
-  body = json.object().put("visibility", visibility).put("text", text).finish()
-  member.post("/submissions/{submission_id}/notes", body)
-}
-
-fn add_comment(member: TestClient, submission_id: Int, text: Str) -> Reply {
-  body = json.object().object("point", json.object().put("x", 1).put("y", 0)).put("comment", text)
-  member.post("/submissions/{submission_id}/examples", body.finish())
-}
 
 test "a search finds text anywhere in a note, whatever its case" {
   with_server(() => {
     (ann, bob) = (join("ann"), join("bob"))
     _ = (submit(ann, 6, 5, 2), submit(ann, 1, 1, 6))
-    _ = (write(ann, 1, "Generates the class group."), write(ann, 2, "The principal class."))
+    _ = (
+      post_note(ann, 1, "group", "Generates the class group."),
+      post_note(ann, 2, "group", "The principal class."),
+    )
 
     expect bob.get("/entries?text=generat").body
       == `{"items":[{"id":1,"reduced":{"a":2,"b":-1,"c":3},"discriminant":"-23","matches":1}]}`
@@ -36,9 +31,9 @@ test "a search counts each note and comment once, until it's withdrawn or delete
   with_server(() => {
     (ann, bob) = (join("ann"), join("bob"))
     _ = (submit(ann, 6, 5, 2), submit(bob, 2, -1, 3))
-    note = write(ann, 1, "A prime, and another prime")
-    _ = add_comment(bob, 2, "2 is a split prime")
-    expect bob.post("/submissions/2/examples", `{"point":{"x":0,"y":1}}`).status() == 201
+    note = post_note(ann, 1, "group", "A prime, and another prime")
+    _ = post_example(bob, 2, 1, 0, comment: "2 is a split prime")
+    expect post_example(bob, 2, 0, 1).status() == 201
     expect found(bob, "prime") == [(1, 2)]
 
     _ = withdraw(bob, 2)
@@ -53,7 +48,11 @@ test "no character of a search is special, and only the case of A to Z is ignore
   with_server(() => {
     ann = join("ann")
     _ = (submit(ann, 1, 0, 1), submit(ann, 1, 1, 1), submit(ann, 1, 0, 2))
-    _ = (write(ann, 1, "a_1 = 50%"), write(ann, 2, "ab1 = 500"), write(ann, 3, `\chi(Δ)`))
+    _ = (
+      post_note(ann, 1, "group", "a_1 = 50%"),
+      post_note(ann, 2, "group", "ab1 = 500"),
+      post_note(ann, 3, "group", `\chi(Δ)`),
+    )
 
     for text in ["a_1", "0%"] { expect found(ann, text) == [(1, 1)] }
     for text in [`\`, `\CHI(`, "Δ"] { expect found(ann, text) == [(3, 1)] }
@@ -65,7 +64,7 @@ test "a search is paged, and can be kept to a discriminant" {
   with_server(() => {
     ann = join("ann")
     _ = (submit(ann, 1, 1, 6), submit(ann, 1, 0, 1), submit(ann, 2, 1, 3), submit(ann, 2, -1, 3))
-    for id in [1, 2, 4] { _ = write(ann, id, "checked") }
+    for id in [1, 2, 4] { _ = post_note(ann, id, "group", "checked") }
 
     path = "/entries?text=checked&discriminant=-23&limit=1"
     first = ann.get(path)
@@ -100,7 +99,7 @@ test "a search's spaces and accents have to match as they were sent" {
   with_server(() => {
     ann = join("ann")
     _ = (submit(ann, 1, 0, 1), submit(ann, 1, 1, 1))
-    _ = (write(ann, 1, "Poincaré  sum"), write(ann, 2, "a+b"))
+    _ = (post_note(ann, 1, "group", "Poincaré  sum"), post_note(ann, 2, "group", "a+b"))
 
     for text in [" ", "  ", " sum", "é"] { expect found(ann, text) == [(1, 1)] }
     for text in ["sum ", "é sum", "\u{a0}", "e\u{301}", "É", "\u{0}", "sum\u{0}"] {
@@ -115,8 +114,8 @@ test "only its author finds a private note, and not once it's withdrawn" {
   with_server(() => {
     (ann, bob) = (join("ann"), join("bob"))
     _ = (submit(ann, 1, 0, 1), submit(ann, 1, 1, 1))
-    _ = (write(ann, 1, "A hunch"), write(ann, 1, "A hunch", "private"))
-    _ = write(ann, 2, "A hunch", "private")
+    _ = (post_note(ann, 1, "group", "A hunch"), post_note(ann, 1, "private", "A hunch"))
+    _ = post_note(ann, 2, "private", "A hunch")
 
     expect found(ann, "hunch") == [(1, 2), (2, 1)]
     for other in [bob, join("ed", "editor"), admin()] { expect found(other, "hunch") == [(1, 1)] }
@@ -167,7 +166,12 @@ test "a search agrees with a plain scan of what was written" (words: Words) {
     remarks = words.map(word => "({spell(word)})")
     for i, remark in remarks {
       id = 1 + i % 2
-      saved = if i % 4 < 2 { write(ann, id, remark) } else { add_comment(ann, id, remark) }
+      saved = if i % 4 < 2 {
+        post_note(ann, id, "group", remark)
+      } else {
+        post_example(ann, id, 1, 0, comment: remark)
+      }
+
       expect saved.status() == 201
     }
 
@@ -187,7 +191,7 @@ test "a search is the same whatever the database's locale" {
   in_turkish: Sql = "alter table note alter column text type text collate \"tr-x-icu\""
   test_db.run(main.main, database.Migrations.steps, inserts: [in_turkish], () => {
     ann = join("ann")
-    _ = (submit(ann, 1, 0, 1), write(ann, 1, "CHI(Δ)"))
+    _ = (submit(ann, 1, 0, 1), post_note(ann, 1, "group", "CHI(Δ)"))
     expect found(ann, "chi(Δ)") == [(1, 1)] and found(ann, "δ") == []
   })
 }
