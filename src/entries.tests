@@ -1,6 +1,6 @@
 import keys
 import server/scenarios
-import ./scenes { join, server_keys, submit, with_server }
+import ./scenes { entry_lists, join, server_keys, submit, with_server }
 
 with scenarios, Keys, keys.KeyChecks = server_keys()
 
@@ -24,12 +24,33 @@ test "an entry gathers its versions, and names each contributor once" {
   })
 }
 
+test "a list of an entry, a draft or a collection that doesn't exist gets 404" {
+  with_server(() => {
+    ann = join("ann")
+    for list in entry_lists { expect ann.get("/entries/99/{list}").status() == 404 }
+    expect ann.get("/drafts/99/citations").status() == 404
+    expect ann.get("/collections/99/entries").status() == 404
+  })
+}
+
 test "entries can be found by discriminant" {
   with_server(() => {
     ann = join("ann")
     _ = (submit(ann, 1, 1, 6), submit(ann, 2, 1, 3), submit(ann, 1, 0, 1))
     expect ann.get("/entries").int_at("items.size") == 3
     expect ann.get("/entries?discriminant=-23").int_at("items.size") == 2
+  })
+}
+
+test "a discriminant that no form has finds no entries, and one that isn't a number gets 400" {
+  with_server(() => {
+    ann = join("ann")
+    _ = submit(ann, 1, 1, 6)
+    positive = ann.get("/entries?discriminant=5")
+    expect positive.status() == 200 and positive.json_at("items") == "[]"
+
+    refused = ann.get("/entries?discriminant=x")
+    expect refused.status() == 400 and refused.contains(`"field":"discriminant"`)
   })
 }
 

@@ -1,6 +1,6 @@
 import keys
 import server/scenarios
-import ./scenes { admin, make_claim, server_keys, submit, with_server }
+import ./scenes { admin, join, make_claim, server_keys, submit, with_server }
 
 with scenarios, Keys, keys.KeyChecks = server_keys()
 
@@ -33,6 +33,19 @@ test "each text is kept whole at its limit, and refused if it's longer or blank"
       saved = admin().post(path, body.replace("*", longest))
       expect saved.status() == 201
       expect (if path == "/members" { admin().get(path) } else { saved }).contains(longest)
+    }
+  })
+}
+
+test "a page has 1 to 100 items" {
+  with_server(() => {
+    ann = join("ann")
+    for path in ["/entries", "/examples", "/notes", "/claims"] {
+      expect ann.get("{path}?limit=100").status() == 200
+      for limit in [101, 0] {
+        refused = ann.get("{path}?limit={limit}")
+        expect refused.status() == 400 and refused.contains(`"field":"limit"`)
+      }
     }
   })
 }

@@ -1,15 +1,19 @@
-// Tests that find every route by themselves, including any that's added later.
+// Tests of the whole server. The long ones find every route, including any that's added later.
 import json
 import keys
 import server/access_test { Customer }
 import server/request_search
-import server/scenarios { TestClient }
+import server/scenarios { TestClient, anonymous }
 import server/test_db
 import ./scenes {
   join, make_claim, post_example, post_note, rule, server_keys, submit, with_server, withdraw,
 }
 
 with scenarios, Keys, keys.KeyChecks = server_keys()
+
+test "the health check needs no token" {
+  with_server(() => { expect anonymous().get("/healthz").status() == 200 })
+}
 
 data Ids { member: Int, submission: Int, draft: Int, collection: Int }
 

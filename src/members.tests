@@ -34,3 +34,16 @@ test "only the admin replaces a token, and that ends the last one" {
     expect ann_again.get("/members").json_at("items.1") == `{"id":2,"name":"ann","role":"member"}`
   })
 }
+
+test "a token is replaced again even if the request repeats its key" {
+  with_server(() => {
+    (ann, keyed) = (join("ann"), admin().with_header("idempotency-key", "k"))
+    (first, second) = (keyed.post("/members/2/token", ""), keyed.post("/members/2/token", ""))
+    expect first.status() == 201 and second.status() == 201
+    expect first.text_at("token") != second.text_at("token")
+
+    expect with_token("ann", second.text_at("token")).get("/members").status() == 200
+    expect with_token("ann", first.text_at("token")).get("/members").status() == 401
+    expect ann.get("/members").status() == 401
+  })
+}

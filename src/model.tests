@@ -4,8 +4,8 @@ import json
 import keys
 import server/scenarios { Reply, TestClient }
 import ./scenes {
-  column, found, ids, join, make_claim, open_conflicts, post_example, post_note, rule, server_keys,
-  standings, submit, with_server, withdraw,
+  column, entry_lists, found, ids, join, make_claim, open_conflicts, post_example, post_note, rule,
+  server_keys, standings, submit, with_server, withdraw,
 }
 
 with scenarios, Keys, keys.KeyChecks = server_keys()
@@ -250,10 +250,6 @@ fn Model.standing(self, entry: EntryId, held: Held) -> Text {
   if @is_accepted(entry, held.property, held.value) { return "accepted" }
   if @values(entry, held.property).size > 1 { "disputed" } else { "undisputed" }
 }
-
-const entry_lists: [Str] = [
-  "versions", "contributors", "examples", "notes", "claims", "rulings", "drafts", "collections",
-]
 
 fn Model.compare_entry(self, entry: EntryId, reader: Author) {
   (client, path) = (@members[Int(reader)], "/entries/{entry}")

@@ -65,6 +65,23 @@ test "deleting a note leaves its author's others" {
   })
 }
 
+test "a repeated request doesn't show a private note to another member, or once it's deleted" {
+  with_server(() => {
+    (ann, bob) = (join("ann"), join("bob"))
+    _ = submit(ann, 1, 0, 1)
+    keyed = ann.with_header("idempotency-key", "k")
+    note = post_note(keyed, 1, "private", "A hunch")
+
+    copied = post_note(bob.with_header("idempotency-key", "k"), 1, "private", "A hunch")
+    expect copied.status() == 403 and not copied.contains("hunch")
+
+    expect ann.delete("/notes/{note.text_at("id")}").status() == 204
+    repeated = post_note(keyed, 1, "private", "A hunch")
+    expect repeated.status() == 409 and repeated.contains(`"code":"already_done"`)
+    expect ann.get("/notes").json_at("items") == "[]"
+  })
+}
+
 test "the database refuses to share a private note, or to give it to another member" {
   with_server(() => {
     (ann, _) = (join("ann"), join("bob"))

@@ -5,8 +5,8 @@ import tasks
 import server/scenarios { TestClient }
 import ./claims { TypedProperty, normal_property }
 import ./scenes {
-  breaks, join, make_claim, open_conflicts, rule, server_keys, standings, submit, with_server,
-  withdraw,
+  breaks, column, join, make_claim, open_conflicts, rule, server_keys, standings, submit,
+  with_server, withdraw,
 }
 
 with scenarios, Keys, keys.KeyChecks = server_keys()
@@ -128,6 +128,25 @@ test "a ruling has to make sense" {
     expect rule(ed, 1, "x".repeat(801), "1", []).status() == 400
     expect rule(ed, 1, "genus", "1", []).status() == 404
     expect rule(ed, 9, "order", "1", []).status() == 404
+  })
+}
+
+test "a withdrawn claim is nothing to rule on" {
+  with_server(() => {
+    ann = join("ann")
+    _ = (submit(ann, 2, 1, 3), make_claim(ann, 1, "order", "3"), withdraw(ann, 1))
+    expect rule(join("ed", "editor"), 1, "order", "3", []).status() == 404
+  })
+}
+
+test "a claim that a ruling rejects is listed as overruled, unless it was withdrawn" {
+  with_server(() => {
+    (ann, bob) = (join("ann"), join("bob"))
+    _ = (submit(ann, 1, 1, 6), submit(bob, 1, 1, 6))
+    _ = (make_claim(ann, 1, "order", "2"), make_claim(bob, 2, "order", "2"), withdraw(ann, 1))
+    expect rule(join("ed", "editor"), 1, "order", "1", ["2"]).status() == 201
+    expect column(ann.get("/claims"), "standing") == ["withdrawn"]
+    expect column(bob.get("/claims"), "standing") == ["overruled"]
   })
 }
 

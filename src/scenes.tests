@@ -96,6 +96,10 @@ pub fn invisibles() -> Text {
   invisible_ranges().map(range => "{range[0]}{range[range.size - 1]}").join("")
 }
 
+pub const entry_lists: [Str] = [
+  "versions", "contributors", "examples", "notes", "claims", "rulings", "drafts", "collections",
+]
+
 pub fn ids(page: Reply) -> List<Int> {
   List.filled_by(page.int_at("items.size"), i => page.int_at("items.{i}.id"))
 }

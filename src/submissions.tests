@@ -62,6 +62,20 @@ test "a retry doesn't submit twice, even if a reply is lost" {
   })
 }
 
+test "a key can't be used for another form, but another member may use it" {
+  with_server(() => {
+    ann = join("ann").with_header("idempotency-key", "k")
+    bob = join("bob").with_header("idempotency-key", "k")
+    expect submit(ann, 1, 0, 1).int_at("id") == 1
+
+    reused = submit(ann, 1, 0, 2)
+    expect reused.status() == 409 and reused.contains(`"code":"key_reused"`)
+
+    his = submit(bob, 1, 0, 1)
+    expect his.status() == 201 and (his.int_at("id"), his.int_at("member_id")) == (2, 3)
+  })
+}
+
 test "a key lasts 24 hours from its first use, and a later repeat submits again" {
   with_server(() => {
     ann = join("ann").with_header("idempotency-key", "k")
