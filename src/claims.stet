@@ -4,7 +4,6 @@
 import error
 import json { Json }
 import sql { Row }
-import unicode
 import server/db { Page, PageRequest, Tx }
 import server/http { Created }
 import server/row
@@ -15,6 +14,7 @@ import ./class_group { Class }
 import ./computed
 import ./forms { ReducedForm }
 import ./inputs { Line, Paging }
+import ./spelling { TypedProperty, normal_property, normal_value }
 import ./submissions
 
 pub fn add_routes(edit router: http.Router<Text>) {
@@ -23,43 +23,6 @@ pub fn add_routes(edit router: http.Router<Text>) {
   router.change("DELETE /claims/:id", delete_claim)
   router.read("GET /conflicts", list_conflicts)
 }
-
-// A value's case counts, since it may be a formula in which x and X differ.
-pub fn normal_value(typed: Str) -> Text { unicode.words(typed).join(" ") }
-
-// ASCII's 32 punctuation marks and symbols.
-const punctuation = ascii_set_where(c => c is '!'..='/' | ':'..='@' | '['..='`' | '{'..='~')
-
-fn without_spaces_by_punctuation(text: Str) -> Text {
-  var joined = ""
-  for word in unicode.words(text) {
-    if joined.bytes.last() is some(last)
-        and not punctuation.has(last)
-        and not punctuation.has(word[0]) {
-      joined.push(' ')
-    }
-
-    joined.add(word)
-  }
-
-  unicode.nfc(joined)  // A space may have kept "=" from a combining slash, with which it's "≠".
-}
-
-// Control characters count, apart from those that are spaces, and NUL, which is refused.
-fn is_invisible(c: Char) -> Bool {
-  is_control = Int(c) is 0x01..=0x1f | 0x7f..=0x9f
-  (is_control and not c.is_space()) or unicode.is_default_ignorable(c)
-}
-
-// Pasted text can have invisible characters, such as soft hyphens, which mustn't hide a conflict.
-pub fn normal_property(typed: Str) -> Text {
-  visible = unicode.split_where(typed, c => is_invisible(c)).join("")
-  without_spaces_by_punctuation(unicode.name_key(visible))
-}
-
-expect normal_value(" C2  x\tC2 ") == "C2 x C2"
-expect normal_property("Class  Number ") == "class number"
-expect normal_property("R ( 7 )") == "r(7)"
 
 // Only a member's has a `claim_id` and `written`.
 data Position is Row { entry_id: Int, property: Text, value: Text, claim_id: Int?, written: Text? }
@@ -148,9 +111,6 @@ fn list_own(member: Member, paging: Paging) -> Page<Claim> {
   own = access.submissions().where("member_id = {access.id_of(member)}")
   db.page<Claim>(claims_on(own), "id", paging.page())
 }
-
-pub type TypedProperty = Line
-  where not normal_property(it).is_empty(), "must have a visible character"
 
 data NewClaim is Json { property: TypedProperty, value: Line }
 

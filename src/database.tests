@@ -5,12 +5,12 @@ import unicode
 import server/db { Schema }
 import server/scenarios { kill, start }
 import server/test_db
-import ./claims { normal_property }
 import ./main
 import ./scenes {
   admin, characters, column, invisible_ranges, invisibles, open_conflicts, rule, server_keys,
   standings,
 }
+import ./spelling { normal_property }
 
 with scenarios, Keys, keys.KeyChecks = server_keys()
 

@@ -2,15 +2,15 @@
 import error
 import json { Json }
 import sql { Row }
-import unicode
 import server/db { Page, PageRequest, Tx }
 import server/http { Created }
 import server/row
 import server/row_ids { Id }
 import server/verbs { Verbs }
 import ./access { Editor, Rulings }
-import ./claims { normal_value }
+import ./claims
 import ./inputs { Line, Paragraphs }
+import ./spelling { ListedProperty, normal_value }
 
 pub fn add_routes(edit router: http.Router<Text>) {
   router.change("POST /entries/:id/rulings", add_ruling)
@@ -31,11 +31,6 @@ pub data Ruling is Json, Row {
 pub fn of_entry(edit tx: Tx, entry_id: Int, wanted: PageRequest) -> Page<Ruling> {
   tx.page<Ruling>(access.rulings().where("entry_id = {entry_id}"), "id", wanted)
 }
-
-// A property as it's listed. That can be longer than the Line that was typed, as "ß" becomes "ss".
-type ListedProperty = Text
-  where not unicode.trim(it).is_empty() and it.char_count() <= 800,
-    "must have 1 to 800 characters, and not be blank"
 
 // A later ruling can reject more, since it leaves these overruled.
 type Rejected = List<Line> where it.size <= 100, "must have at most 100 values"

@@ -3,7 +3,6 @@ import keys
 import sql
 import tasks
 import server/scenarios { TestClient }
-import ./claims { TypedProperty, normal_property }
 import ./scenes {
   breaks, column, join, make_claim, open_conflicts, rule, server_keys, standings, submit,
   with_server, withdraw,
@@ -111,14 +110,6 @@ test "an editor can rule on a property as it's listed, even if that's longer tha
     expect rule(ed, 1, listed, "1", ["2"]).status() == 201
     expect standings(ann, 1) == ["accepted", "overruled"]
   })
-}
-
-test "a claim's words still name it when an editor sends them back" (typed: Line) {
-  (property, value) = (normal_property(typed), normal_value(typed))
-  is_refused = TypedProperty.of(copy typed) is none
-  expect (ListedProperty.of(copy property) is none) == is_refused
-  expect normal_property(property) == property
-  expect Line.of(copy value) is not none and normal_value(value) == value
 }
 
 test "a ruling has to make sense" {

@@ -34,6 +34,13 @@ pub fn submit(member: TestClient, a: Int, b: Int, c: Int) -> Reply {
   member.post("/submissions", json.object().put("a", a).put("b", b).put("c", c).finish())
 }
 
+// Ann's submission 1 and Bob's 2 share entry 1. Returns them and an editor.
+pub fn share_entry() -> (TestClient, TestClient, TestClient) {
+  (ann, bob) = (join("ann"), join("bob"))
+  _ = (submit(ann, 1, 0, 3), submit(bob, 3, 0, 1))
+  (ann, bob, join("ed", "editor"))
+}
+
 pub fn withdraw(member: TestClient, submission_id: Int) -> Reply {
   member.post("/submissions/{submission_id}/withdrawal", "")
 }
@@ -62,6 +69,14 @@ pub fn post_note(member: TestClient, submission_id: Int, visibility: Str, text: 
 pub fn make_claim(member: TestClient, submission_id: Int, property: Str, value: Str) -> Reply {
   body = json.object().put("property", property).put("value", value).finish()
   member.post("/submissions/{submission_id}/claims", body)
+}
+
+pub fn expect_property_refused(typed: Str) {
+  with_server(() => {
+    ann = join("ann")
+    _ = submit(ann, 1, 0, 1)
+    expect make_claim(ann, 1, typed, "1").status() == 400
+  })
 }
 
 pub fn rule(
