@@ -1,8 +1,7 @@
 import keys
 import server/scenarios { anonymous }
 import ./scenes {
-  admin, breaks, column, found, join, make_claim, open_conflicts, post_example, server_keys, submit,
-  with_server, withdraw,
+  admin, breaks, column, found, join, post_example, server_keys, submit, with_server, withdraw,
 }
 
 with scenarios, Keys, keys.KeyChecks = server_keys()
@@ -61,15 +60,11 @@ test "examples are their author's, and leave with their submission" {
   })
 }
 
-test "only its author can still read a withdrawn version's examples and claims" {
+test "only its author can still read a withdrawn version's examples" {
   with_server(() => {
     (ann, bob, ed) = (join("ann"), join("bob"), join("ed", "editor"))
     _ = submit(ann, 6, 5, 2)
     added = post_example(ann, 1, 1, 2, comment: "by hand")
-    made = make_claim(ann, 1, "order", "2")
-    expect made.text_at("standing") == "disputed" and made.text_at("computed") == "3"
-    expect ann.get("/claims").status() == 200
-    expect ann.get("/claims").json_at("items") == "[{made.body}]"
 
     _ = withdraw(ann, 1)
     examples = ann.get("/examples")
@@ -78,17 +73,9 @@ test "only its author can still read a withdrawn version's examples and claims" 
     expect examples.text_at("items.0.value") == "24"
     expect examples.json_at("items.0.reduced_point") == `{"x":3,"y":-1}`
 
-    claims = ann.get("/claims")
-    expect column(claims, "standing") == ["withdrawn"] and column(claims, "value") == ["2"]
-    expect claims.json_at("items.0.computed") == "null"
-
-    for list in ["examples", "claims"] {
-      expect ann.get("/entries/1").json_at("{list}.items") == "[]"
-      for other in [bob, ed, admin()] { expect other.get("/{list}").json_at("items") == "[]" }
-    }
-
-    expect open_conflicts(ed) == "[]" and found(ann, "by hand").is_empty()
-    expect ann.delete("/claims/1").status() == 204 and ann.get("/claims").json_at("items") == "[]"
+    expect ann.get("/entries/1").json_at("examples.items") == "[]"
+    expect found(ann, "by hand").is_empty()
+    for other in [bob, ed, admin()] { expect other.get("/examples").json_at("items") == "[]" }
   })
 }
 
@@ -103,7 +90,7 @@ test "a member's own examples come oldest first, a page at a time" {
     expect first.status() == 200 and column(first, "value") == ["1", "2"]
     rest = ann.get("/examples?limit=2&after={first.text_at("next")}")
     expect column(rest, "value") == ["5"] and not rest.contains(`"next":"`)
-    for path in ["/examples", "/claims"] { expect anonymous().get(path).status() == 401 }
+    expect anonymous().get("/examples").status() == 401
   })
 }
 

@@ -13,6 +13,7 @@ import ./access { Role }
 import ./claims
 import ./collections
 import ./computed
+import ./conflicts
 import ./database
 import ./discriminants
 import ./drafts
@@ -109,6 +110,7 @@ fn add_routes(edit router: http.Router<Text>) {
   drafts.add_routes(edit router)
   collections.add_routes(edit router)
   claims.add_routes(edit router)
+  conflicts.add_routes(edit router)
   rulings.add_routes(edit router)
   router.health("/healthz", () => true)
 }
