@@ -88,6 +88,10 @@ pub fn submissions() -> sql.Rows<Submissions> { Submissions.rows().read_only() }
 // Those that haven't been withdrawn. An entry gathers only these, and what's attached to them.
 pub fn live_submissions() -> sql.Rows<Submissions> { submissions().where("withdrawn_at is null") }
 
+pub fn live_versions(entry_id: Int) -> sql.Rows<Submissions> {
+  live_submissions().where("entry_id = {entry_id}")
+}
+
 pub fn own_submissions(member: Member) -> sql.Writable<Submissions, sql.Everyone> {
   Submissions.rows().restrict_to("member_id = {id_of(member)}")
 }

@@ -80,7 +80,7 @@ fn claims_on(versions: sql.Rows<Submissions>) -> sql.Rows<Claim> {
 fn live_claims() -> sql.Rows<Claim> { claims_on(access.live_submissions()) }
 
 pub fn of_entry(edit tx: Tx, entry_id: Int, wanted: PageRequest) -> Page<Claim> {
-  tx.page<Claim>(live_claims().where("entry_id = {entry_id}"), "id", wanted)
+  tx.page<Claim>(claims_on(access.live_versions(entry_id)), "id", wanted)
 }
 
 // This includes those on withdrawn submissions, so that withdrawing costs a member no claims.

@@ -29,6 +29,9 @@ fn find(edit tx: Tx, id: Int) -> Collection {
   error.found(tx.find<Collection>(access.collections(), id))
 }
 
+// Fails with 404 if there's no such collection, whose list would otherwise just be empty.
+fn check_exists(edit tx: Tx, id: Int) { _ = find(edit tx, id) }
+
 pub fn of_entry(edit tx: Tx, entry_id: Int, wanted: PageRequest) -> Page<Collection> {
   items = access.collected().where("entry_id = {entry_id}")
   rows = access.collections().where("id in (select collected.collection_id from {items})")
@@ -62,7 +65,7 @@ fn delete_collection(member: Member, edit tx: Tx, id: Int) {
 }
 
 fn list_entries(_: Member, edit tx: Tx, id: Int, paging: Paging) -> Page<Entry> {
-  _ = find(edit tx, id)
+  check_exists(edit tx, id)
   entries_in(edit tx, id, paging.page())
 }
 
@@ -74,7 +77,7 @@ fn entries_in(edit tx: Tx, collection_id: Int, wanted: PageRequest) -> Page<Entr
 
 fn add_entry(member: Member, edit tx: Tx, id: Int, entry_id: Int) {
   access.check_author(member, find(edit tx, id).member_id)
-  _ = entries.find(edit tx, entry_id)
+  entries.check_exists(edit tx, entry_id)
   tx.execute("""
     insert into {access.own_collected(member)} (collection_id, entry_id)
     values ({id}, {entry_id}) on conflict (collection_id, entry_id) do nothing

@@ -26,6 +26,9 @@ pub data Draft is Json, Row { id: Id<Drafts>, member_id: Int, title: Text }
 
 fn find(edit tx: Tx, id: Int) -> Draft { error.found(tx.find<Draft>(access.drafts(), id)) }
 
+// Fails with 404 if there's no such draft, whose list would otherwise just be empty.
+fn check_exists(edit tx: Tx, id: Int) { _ = find(edit tx, id) }
+
 // The drafts that cite any version of the entry, even one that's been withdrawn.
 pub fn of_entry(edit tx: Tx, entry_id: Int, wanted: PageRequest) -> Page<Draft> {
   versions = access.submissions().where("entry_id = {entry_id}")
@@ -61,7 +64,7 @@ fn delete_draft(member: Member, edit tx: Tx, id: Int) {
 }
 
 fn list_citations(_: Member, edit tx: Tx, id: Int, paging: Paging) -> Page<Submission> {
-  _ = find(edit tx, id)
+  check_exists(edit tx, id)
   cited_by(edit tx, id, paging.page())
 }
 

@@ -36,7 +36,10 @@ pub fn add_routes(edit router: http.Router<Text>) {
 // A discriminant is sent in quotes, since many JSON readers would round a large one.
 pub data Entry is Json, Row { id: Int, reduced: ReducedForm, discriminant: json.QuotedInt }
 
-pub fn find(edit tx: Tx, id: Int) -> Entry { error.found(tx.find<Entry>(access.entries(), id)) }
+fn find(edit tx: Tx, id: Int) -> Entry { error.found(tx.find<Entry>(access.entries(), id)) }
+
+// Fails with 404 if there's no such entry, whose lists would otherwise just be empty.
+pub fn check_exists(edit tx: Tx, id: Int) { _ = find(edit tx, id) }
 
 data Lookup { entry_id: Int?, reduction: format.Flat<Reduction> }
 Lookup is Json { writes_null = true }
@@ -111,44 +114,52 @@ fn show(member: Member, edit tx: Tx, id: Int) -> Gathered {
 }
 
 fn list_versions(_: Member, edit tx: Tx, id: Int, paging: Paging) -> Page<Submission> {
-  versions_of(edit tx, find(edit tx, id).id, paging.page())
+  check_exists(edit tx, id)
+  versions_of(edit tx, id, paging.page())
 }
 
 fn list_contributors(_: Member, edit tx: Tx, id: Int, paging: Paging) -> Page<Profile> {
-  contributors_of(edit tx, find(edit tx, id).id, paging.page())
+  check_exists(edit tx, id)
+  contributors_of(edit tx, id, paging.page())
 }
 
 fn list_examples(_: Member, edit tx: Tx, id: Int, paging: Paging) -> Page<Example> {
-  examples.of_entry(edit tx, find(edit tx, id).id, paging.page())
+  check_exists(edit tx, id)
+  examples.of_entry(edit tx, id, paging.page())
 }
 
 fn list_notes(member: Member, edit tx: Tx, id: Int, paging: Paging) -> Page<Note> {
-  notes.of_entry(edit tx, member, find(edit tx, id).id, paging.page())
+  check_exists(edit tx, id)
+  notes.of_entry(edit tx, member, id, paging.page())
 }
 
 fn list_drafts(_: Member, edit tx: Tx, id: Int, paging: Paging) -> Page<Draft> {
-  drafts.of_entry(edit tx, find(edit tx, id).id, paging.page())
+  check_exists(edit tx, id)
+  drafts.of_entry(edit tx, id, paging.page())
 }
 
 fn list_collections(_: Member, edit tx: Tx, id: Int, paging: Paging) -> Page<Collection> {
-  collections.of_entry(edit tx, find(edit tx, id).id, paging.page())
+  check_exists(edit tx, id)
+  collections.of_entry(edit tx, id, paging.page())
 }
 
 fn list_claims(_: Member, edit tx: Tx, id: Int, paging: Paging) -> Page<Claim> {
-  claims.of_entry(edit tx, find(edit tx, id).id, paging.page())
+  check_exists(edit tx, id)
+  claims.of_entry(edit tx, id, paging.page())
 }
 
 fn list_rulings(_: Member, edit tx: Tx, id: Int, paging: Paging) -> Page<Ruling> {
-  rulings.of_entry(edit tx, find(edit tx, id).id, paging.page())
+  check_exists(edit tx, id)
+  rulings.of_entry(edit tx, id, paging.page())
 }
 
 fn versions_of(edit tx: Tx, entry_id: Int, wanted: PageRequest) -> Page<Submission> {
-  rows = submissions.all().where("entry_id = {entry_id} and withdrawn_at is null")
+  rows = submissions.with_reduced_forms(access.live_versions(entry_id))
   tx.page<Submission>(rows, "id", wanted)
 }
 
 fn contributors_of(edit tx: Tx, entry_id: Int, wanted: PageRequest) -> Page<Profile> {
-  live = access.live_submissions().where("entry_id = {entry_id}")
+  live = access.live_versions(entry_id)
   rows = access.profiles().where("id in (select submission.member_id from {live})")
   tx.page<Profile>(rows, "id", wanted)
 }

@@ -38,7 +38,7 @@ fn all() -> sql.Rows<Example> {
 }
 
 pub fn of_entry(edit tx: Tx, entry_id: Int, wanted: PageRequest) -> Page<Example> {
-  live = access.live_submissions().where("entry_id = {entry_id}")
+  live = access.live_versions(entry_id)
   tx.page<Example>(all().where("submission_id in (select submission.id from {live})"), "id", wanted)
 }
 

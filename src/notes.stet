@@ -49,7 +49,7 @@ fn Note.check_shown_to(self, reader: Member) {
 pub fn of_entry(edit tx: Tx, reader: Member, entry_id: Int, wanted: PageRequest) -> Page<Note> {
   claim if succeeds { keeps_secrets_from(reader, result.items) }
 
-  live = access.live_submissions().where("entry_id = {entry_id}")
+  live = access.live_versions(entry_id)
   rows = access.notes_seen_by(reader).where("submission_id in (select submission.id from {live})")
   page = tx.page<Note>(rows, "written_at, id", wanted)
   for note in page.items { note.check_shown_to(reader) }

@@ -54,7 +54,7 @@ fn add_ruling(editor: Editor, edit tx: Tx, id: Int, new: NewRuling) -> Created<R
   property = claims.find_property(edit tx, id, new.property)
     else fail error.not_found("That entry has no claim or ruling on that property.")
 
-  live = access.live_submissions().where("entry_id = {id}")
+  live = access.live_versions(id)
   tx.execute("""
     update {access.claims_for_editor(editor)} set is_overruled = (value <> {accepted})
     where submission_id in (select submission.id from {live}) and property = {property}

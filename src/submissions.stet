@@ -7,7 +7,7 @@ import server/db { Db, Page, Tx }
 import server/http { Created }
 import server/row
 import server/verbs { Verbs }
-import ./access { Member }
+import ./access { Member, Submissions }
 import ./forms { Form, ReducedForm, Reduction }
 import ./inputs { Paging }
 
@@ -29,12 +29,14 @@ pub data Submission is Row {
 
 pub Submission is Json { writes_null = true }
 
-pub fn all() -> sql.Rows<Submission> {
+pub fn with_reduced_forms(versions: sql.Rows<Submissions>) -> sql.Rows<Submission> {
   """
     select submission.*, entry.reduced_a, entry.reduced_b, entry.reduced_c
-    from {access.submissions()} join {access.entries()} on entry.id = submission.entry_id
+    from {versions} join {access.entries()} on entry.id = submission.entry_id
     """
 }
+
+pub fn all() -> sql.Rows<Submission> { with_reduced_forms(access.submissions()) }
 
 pub fn find(edit tx: Tx, id: Int) -> Submission { error.found(tx.find<Submission>(all(), id)) }
 
