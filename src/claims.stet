@@ -112,7 +112,7 @@ fn compute_value(
   )
 
   class = Class.of(reduced) else return as_sent
-  ClaimToAdd { ..as_sent, computed: request.compute(() => property.value_for(class)) }
+  ClaimToAdd { ..as_sent, computed: request.compute(() => property.values_for([class])[0]) }
 }
 
 fn add_claim(member: Member, edit tx: Tx, to_add: ClaimToAdd) -> Created<Claim> {

@@ -214,6 +214,9 @@ pub fn Class.class_number(self) -> Int {
 
 // A class's powers give the order of each of them too, so this takes a few compositions a class.
 pub fn orders(group: [Class]) -> Map<Class, Int> {
+  // Recording the powers takes as long as finding them, and only helps other classes.
+  if group is [only] { return Map.of_pairs([(only, only.order())]) }
+
   var found = Map<Class, Int>()
   for class in group {
     if found.has(class) { continue }

@@ -16,10 +16,17 @@ pub fn Property.listed_as(property: Str) -> Property? {
   Property.all.first_where(one => one.listed == property)
 }
 
-pub fn Property.value_for(self, class: Class) -> Int {
+// The property's value for each class, in order. The classes have to have one discriminant, so they
+// share a class number, and one class's powers give the orders of many.
+pub fn Property.values_for(self, classes: [Class]) -> List<Int> {
+  require not classes.is_empty()
+
   match self {
-    :class_number => class.class_number()
-    :order => class.order()
+    :class_number => List.filled(classes.size, classes[0].class_number())
+    :order => {
+      orders = class_group.orders(classes)
+      classes.map(class => orders.get(class) else panic("each class is among its own powers"))
+    }
   }
 }
 
@@ -48,30 +55,12 @@ pub fn check_saved_claims() {
       """)
 
     for entries in unchecked.chunks_by(one => one.discriminant) {
-      values = values_for(property, entries)
-      if values.is_empty() { continue }
+      found = entries.filter_map(one => Class.of(one.reduced).map(class => (one.entry_id, class)))
+      if found.is_empty() { continue }
+
+      values = property.values_for(found.map(((_, class)) => class))
       db.transaction(tx => {
-        for (entry_id, value) in values { save(edit tx, entry_id, property.listed, value) }
-      })
-    }
-  }
-}
-
-// By entry's id. The entries have one discriminant, so they share a class number, and one class's
-// powers give the orders of many.
-fn values_for(property: Property, entries: [Unchecked]) -> List<(Int, Int)> {
-  checked = entries.filter_map(one => Class.of(one.reduced).map(class => (one.entry_id, class)))
-  if checked.is_empty() { return [] }
-
-  match property {
-    :class_number => {
-      class_number = checked[0].1.class_number()
-      checked.map(((entry_id, _)) => (entry_id, class_number))
-    }
-    :order => {
-      orders = class_group.orders(checked.map(((_, class)) => class))
-      checked.map(((entry_id, class)) => {
-        (entry_id, orders.get(class) else panic("each class is among its own powers"))
+        for i, (entry_id, _) in found { save(edit tx, entry_id, property.listed, values[i]) }
       })
     }
   }
