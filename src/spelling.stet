@@ -23,6 +23,7 @@ pub type ListedProperty = Text
     "must have 1 to 800 characters, and not be blank"
 
 // Pasted text can have invisible characters, such as soft hyphens, which mustn't hide a conflict.
+// releases.stet has this rule in SQL, for saved properties, so a change here needs a step there.
 pub fn normal_property(typed: Str) -> Text {
   visible = unicode.split_where(typed, c => is_invisible(c)).join("")
   without_spaces_by_punctuation(unicode.name_key(visible))
