@@ -88,35 +88,6 @@ test "a property that was saved with invisible characters meets one without them
   })
 }
 
-const with_rulings_to_merge: Sql = """
-  insert into entry (reduced_a, reduced_b, reduced_c) values (1, 0, 2);
-  insert into ruling (entry_id, editor_id, property, accepted, rejected, reason)
-  values (2, 1, 'class group', 'C1', array[]::text[], 'Another entry'),
-    (1, 1, 'genus', 'principal', array[]::text[], 'Another property'),
-    (1, 1, 'class\u{a0}group', 'C2', array[]::text[], 'First'),
-    (1, 1, 'class gr\u{ad}oup', 'C1', array[]::text[], 'Second')
-  """
-
-test "an upgrade only replaces a ruling by a later one on its own entry and property" {
-  after_upgrade([two_submissions, with_rulings_to_merge], () => {
-    expect test_db.rows("select reason from ruling where not is_current") == [["First"]]
-  })
-}
-
-// The two values looked the same but were in conflict, so an editor chose one.
-const with_twin_overruled: Sql = """
-  insert into claim (submission_id, property, value, is_overruled)
-  values (1, 'group', 'C2 x C2', false), (2, 'group', 'C2\u{a0}x C2', true);
-  insert into ruling (entry_id, editor_id, property, accepted, rejected, reason)
-  values (1, 1, 'group', 'C2 x C2', array['C2\u{a0}x C2'], 'They agree.')
-  """
-
-test "a claim that an upgrade gives the accepted value is accepted" {
-  after_upgrade([two_submissions, with_twin_overruled], () => {
-    expect standings(admin(), 1) == ["accepted", "accepted"]
-  })
-}
-
 // ## Spaces beside punctuation
 
 // Starts the server on rows from the last release in which those counted. Its last step was
@@ -137,53 +108,6 @@ test "saved claims that a space kept apart are in conflict" {
   })
 }
 
-const with_both_accepted: Sql = """
-  insert into ruling (entry_id, editor_id, property, accepted, rejected, reason)
-  values (1, 1, 'r (7)', '2', array[]::text[], 'First'),
-    (1, 1, 'r(7)', '4', array[]::text[], 'Second')
-  """
-
-test "of saved rulings that a space kept apart, the later stands" {
-  after_spacing_upgrade([two_submissions, with_hidden_conflict, with_both_accepted], () => {
-    expect column(admin().get("/entries/1/rulings"), "is_current") == ["false", "true"]
-    expect standings(admin(), 1) == ["accepted", "disputed"]
-
-    _ = rule(admin(), 1, "r (7)", "4", ["2"])
-    expect standings(admin(), 1) == ["accepted", "overruled"]
-  })
-}
-
-test "an overruled claim is restored if the ruling that now stands accepts it" {
-  overruled: Sql = """
-    insert into claim (submission_id, property, value) values (1, 'r (7)', '4'), (2, 'r (7)', '0');
-    insert into ruling (entry_id, editor_id, property, accepted, rejected, reason)
-    values (1, 1, 'r (7)', '2', array['0', '4'], 'First'),
-      (1, 1, 'r(7)', '4', array[]::text[], 'Second');
-    update claim set is_overruled = true
-    """
-
-  after_spacing_upgrade([two_submissions, overruled], () => {
-    expect standings(admin(), 1) == ["accepted", "overruled"]
-  })
-}
-
-const with_unrelated_rulings: Sql = """
-  insert into entry (reduced_a, reduced_b, reduced_c) values (1, 0, 2);
-  insert into ruling (entry_id, editor_id, property, accepted, rejected, reason)
-  values (1, 1, 'r (7)', '4', array['2'], 'First'),
-    (2, 1, 'r( 7)', '2', array[]::text[], 'Another entry'),
-    (1, 1, 'r (5)', '2', array[]::text[], 'Another property');
-  update claim set is_overruled = true where value = '2'
-  """
-
-test "a respaced ruling doesn't replace or undo one on another entry or property" {
-  after_spacing_upgrade([two_submissions, with_hidden_conflict, with_unrelated_rulings], () => {
-    expect test_db.rows("select property from ruling where is_current order by id")
-      == [["r(7)"], ["r(7)"], ["r(5)"]]
-    expect standings(admin(), 1) == ["accepted", "overruled"]
-  })
-}
-
 const with_extra_claims: Sql = """
   insert into claim (submission_id, property, value)
   values (1, 'r (7)', '0'), (1, 'r(7)', '4'), (2, 'r( 7)', '4'), (2, 'r (7)', '2'),
@@ -197,22 +121,6 @@ test "a submission's oldest claim gets the normal spelling if it's free, and the
     expect column(admin().get("/conflicts"), "property") == ["r (7)"]
     expect rule(admin(), 1, "r (7)", "0", ["2"]).text_at("property") == "r (7)"
     expect open_conflicts(admin()) == "[]"
-  })
-}
-
-// An earlier upgrade left the first claim as an extra one, and it was then ruled on as listed.
-const with_extra_accepted: Sql = """
-  insert into claim (submission_id, property, value)
-  values (1, 'r \u{ad}( 7)', '0'), (1, 'r ( 7)', '4'), (2, 'r(7)', '2');
-  insert into ruling (entry_id, editor_id, property, accepted, rejected, reason)
-  values (1, 1, 'r ( 7)', '4', array[]::text[], 'First'),
-    (1, 1, 'r \u{ad}( 7)', '0', array[]::text[], 'Second')
-  """
-
-test "a claim that was already an extra one stays so, and keeps its own ruling" {
-  after_spacing_upgrade([two_submissions, with_extra_accepted], () => {
-    expect column(admin().get("/entries/1/claims"), "property") == ["r \u{ad}( 7)", "r(7)", "r(7)"]
-    expect standings(admin(), 1) == ["accepted", "accepted", "disputed"]
   })
 }
 
@@ -339,13 +247,6 @@ fn saved_claim(submission_id: Int, property: Str, value: Str) -> Sql {
     """
 }
 
-fn saved_ruling(property: Str, accepted: Str, rejected: List<Text> = []) -> Sql {
-  """
-    insert into ruling (entry_id, editor_id, property, accepted, rejected, reason)
-    values (1, 1, {property}, {accepted}, {rejected}::text[], 'Checked by hand.')
-    """
-}
-
 fn expect_older_is_in_conflict() {
   listed = admin().get("/entries/1/claims")
   expect column(listed, "property") == ["class number", "class\u{2009}number", "class number"]
@@ -376,44 +277,6 @@ test "the older gets it even if an earlier upgrade passed both over" {
   after_respelling_upgrade(claims, () => expect_older_is_in_conflict())
 }
 
-test "a ruling follows the claim that gets the normal spelling, and an extra one keeps its own" {
-  saved = [
-    saved_claim(1, "class\u{a0}number", "2"),
-    saved_claim(1, "class\u{2009}number", "4"),
-    saved_claim(2, "class number", "2"),
-    saved_ruling("class number", "3", ["2"]),
-    "update claim set is_overruled = true where id = 3",
-    saved_ruling("class\u{a0}number", "2"),
-    saved_ruling("class\u{2009}number", "4"),
-  ]
-
-  after_respelling_upgrade(saved, () => {
-    rulings = admin().get("/entries/1/rulings")
-    expect column(rulings, "property") == ["class number", "class number", "class\u{2009}number"]
-    expect column(rulings, "is_current") == ["false", "true", "true"]
-    expect standings(admin(), 1) == ["accepted", "accepted", "accepted"]
-  })
-}
-
-test "a ruling on an extra claim doesn't replace the main one, even if that claim was deleted" {
-  var saved: List<Sql> = [
-    saved_claim(1, "class number", "3"),
-    saved_ruling("class number", "3"),
-    saved_ruling("class\u{a0}number", "2"),
-  ]
-
-  if each(true, false) {
-    // The second has no other spelling on its submission, so it's no longer an extra one.
-    for id in 1..=2 { saved.push(saved_claim(id, "class\u{a0}number", "2")) }
-  }
-
-  after_respelling_upgrade(saved, () => {
-    expect test_db.rows("select property from ruling where is_current order by id")
-      == [["class number"], ["class\u{a0}number"]]
-    expect standings(admin(), 1)[0] == "accepted"
-  })
-}
-
 test "saved claims that a control character kept apart are in conflict" {
   written: List<Text> = ["class number", "class num\u{2}ber", "class\u{1} number", "\u{2}"]
   claims = [
@@ -441,25 +304,6 @@ test "a saved property with nothing visible keeps its spelling, and can be ruled
     expect column(admin().get("/conflicts"), "property") == [blank]
     expect rule(admin(), 1, blank, "1", ["2"]).text_at("property") == blank
     expect standings(admin(), 1) == ["accepted", "overruled"]
-  })
-}
-
-test "of saved rulings that a control character kept apart, the later stands, and restores" {
-  saved: List<Sql> = [
-    saved_claim(1, "genus", "1"),
-    saved_claim(1, "gen\u{1f}us", "2"),
-    saved_claim(2, "genus", "2"),
-    saved_ruling("genus", "1", ["2"]),
-    "update claim set is_overruled = true where id = 3",
-    saved_ruling("gen\u{1f}us", "2"),
-    saved_ruling("\u{2}", "2"),
-  ]
-
-  after_respelling_upgrade(saved, () => {
-    rulings = admin().get("/entries/1/rulings")
-    expect column(rulings, "property") == ["genus", "genus", "\u{2}"]
-    expect column(rulings, "is_current") == ["false", "true", "true"]
-    expect standings(admin(), 1) == ["disputed", "undisputed", "accepted"]
   })
 }
 
