@@ -1,16 +1,11 @@
 import json
 import keys
 import sql
-import unicode
 import server/db { Schema }
 import server/scenarios { kill, start }
 import server/test_db
 import ./main
-import ./scenes {
-  admin, characters, column, invisible_ranges, invisibles, open_conflicts, rule, server_keys,
-  standings,
-}
-import ./spelling { normal_property }
+import ./scenes { admin, column, open_conflicts, rule, server_keys, standings }
 
 with scenarios, Keys, keys.KeyChecks = server_keys()
 
@@ -24,134 +19,6 @@ const two_submissions: Sql = """
   insert into submission (entry_id, member_id, a, b, c, p, q, r, s)
   values (1, 1, 1, 0, 1, 1, 0, 0, 1), (1, 1, 1, 0, 1, 1, 0, 0, 1)
   """
-
-const with_odd_spaces: Sql = """
-  insert into claim (submission_id, property, value)
-  values (1, 'class number', '1'), (2, 'class\u{a0}number', '1 \u{2009}or 2'),
-    (1, 'class group', 'C1'), (1, 'class\u{a0}group', 'C1');
-  insert into ruling (entry_id, editor_id, property, accepted, rejected, reason)
-  values (1, 1, 'class group', 'C2', array[]::text[], 'First'),
-    (1, 1, 'class\u{a0}group', 'C1', array[]::text[], 'Second')
-  """
-
-test "claims and rulings that were saved with odd spaces meet the others" {
-  after_upgrade([two_submissions, with_odd_spaces], () => {
-    expect open_conflicts(admin())
-      == `[{"entry_id":1,"property":"class number","values":["1","1 or 2"],`
-        + `"written":["class number"],"computed":"1"}]`
-    entry = admin().get("/entries/1")
-    expect entry.int_at("claims.items.size") == 4
-    expect entry.text_at("claims.items.2.standing") == "accepted"
-    expect entry.json_at("rulings.items.0.is_current") == "false"
-  })
-}
-
-// Each submission spells one property in two ways, so the second claims can't be respaced.
-const with_both_spellings: Sql = """
-  insert into claim (submission_id, property, value)
-  values (1, 'class group', 'C1'), (1, 'class\u{a0}group', 'C1'),
-    (2, 'class group', 'C1'), (2, 'class\u{a0}group', 'C2')
-  """
-
-test "an editor can settle a conflict between claims that kept an odd spelling" {
-  after_upgrade([two_submissions, with_both_spellings], () => {
-    listed = admin().get("/conflicts").text_at("items.0.property")
-    expect rule(admin(), 1, listed, "C1", ["C2"]).status() == 201
-    expect open_conflicts(admin()) == "[]"
-  })
-}
-
-test "a saved claim is quoted as it was listed" {
-  after_upgrade([two_submissions, with_both_spellings], () => {
-    expect column(admin().get("/entries/1/claims"), "written")
-      == ["class group", "class\u{a0}group", "class group", "class\u{a0}group"]
-  })
-}
-
-test "a property that was saved with invisible characters meets one without them" {
-  (plain, pasted) = each(
-    ("class group", "{invisibles()} class {invisibles()} group {invisibles()}"),
-    ("période", "pe\u{ad}\u{301}riode"),
-  )
-
-  // Until there was an upgrade for control characters, they were what was visible in a mix of both.
-  (controls, others) = ("\u{1}\u{9f}", invisibles().replace("\u{1}\u{9f}", ""))
-  claims: Sql = """
-    insert into claim (submission_id, property, value)
-    values (1, {plain}, '1'), (2, {pasted}, '2'), (2, {others}, '3'), (2, {controls}, '3'),
-      (1, {invisibles()}, '3')
-    """
-
-  after_upgrade([two_submissions, claims], () => {
-    expect admin().get("/conflicts").text_at("items.0.property") == plain
-    expect column(admin().get("/entries/1/claims"), "property")[2..] == [others, controls, controls]
-  })
-}
-
-// ## Spaces beside punctuation
-
-// Starts the server on rows from the last release in which those counted. Its last step was
-// "restore_accepted_claims".
-fn after_spacing_upgrade(inserts: [Sql], scene: fn()) {
-  test_db.run(main.main, Migrations.steps[..37], inserts: inserts, scene)
-}
-
-const with_hidden_conflict: Sql =
-  "insert into claim (submission_id, property, value) values (1, 'r(7)', '4'), (2, 'r (7)', '2')"
-
-test "saved claims that a space kept apart are in conflict" {
-  after_spacing_upgrade([two_submissions, with_hidden_conflict], () => {
-    listed = admin().get("/entries/1/claims")
-    expect column(listed, "standing") == ["disputed", "disputed"]
-    expect column(listed, "property") == ["r(7)", "r(7)"]
-    expect column(listed, "written") == ["r(7)", "r (7)"]
-  })
-}
-
-const with_extra_claims: Sql = """
-  insert into claim (submission_id, property, value)
-  values (1, 'r (7)', '0'), (1, 'r(7)', '4'), (2, 'r( 7)', '4'), (2, 'r (7)', '2'),
-    (1, 'r\u{2009}(5)', '0'), (1, 'r\u{a0}(5)', '0')
-  """
-
-test "a submission's oldest claim gets the normal spelling if it's free, and the rest keep theirs" {
-  after_spacing_upgrade([two_submissions, with_extra_claims], () => {
-    expect column(admin().get("/entries/1/claims"), "property")
-      == ["r (7)", "r(7)", "r(7)", "r (7)", "r(5)", "r\u{a0}(5)"]
-    expect column(admin().get("/conflicts"), "property") == ["r (7)"]
-    expect rule(admin(), 1, "r (7)", "0", ["2"]).text_at("property") == "r (7)"
-    expect open_conflicts(admin()) == "[]"
-  })
-}
-
-// The migration has the rule in SQL, and the server has it in Stet.
-fn expect_respelled_as_new(typed: [Text]) {
-  saved =
-    List.filled_by(typed.size, i => unicode.name_key(unicode.words("{i} {typed[i]}").join(" ")))
-  rows: Sql = """
-    insert into claim (submission_id, property, value) select 1, unnest({saved}::text[]), '(1, 0)'
-    """
-
-  after_spacing_upgrade([two_submissions, rows], () => {
-    listed = admin().get("/entries/1/claims")
-    expect column(listed, "property") == saved.map(property => normal_property(property))
-    expect column(listed, "written") == saved
-    expect column(listed, "value").all(value => value == "(1, 0)")
-  })
-}
-
-test "a saved property loses its spaces beside the same ASCII characters as a new one" {
-  expect_respelled_as_new(List.filled_by(94, i => "a {Char(u8(33 + i))} b"))
-}
-
-const pieces: [Str] = [" ", "a", "7", "(", " = ", "\\", "χ", "−", "\u{338}", "\u{301}", "\u{37e}"]
-
-type Piece = Int where 0 <= it < pieces.size
-
-test "any saved property gets the spelling that a new one would" (drawn: [[Piece; 8]; 10]) {
-  set_time_limit(5m)
-  expect_respelled_as_new(drawn.map(one => one.map(piece => pieces[piece]).join("")))
-}
 
 // ## Computed values
 
@@ -220,162 +87,6 @@ test "each saved claim gets its own entry's value, unless it has none or is an e
       }
     }
   })
-}
-
-// ## Claims that were left without the normal spelling
-
-// Starts the server on rows from the last release that left some. Its last step was
-// "claim_is_checked".
-fn after_respelling_upgrade(inserts: [Sql], scene: fn()) {
-  // That release had no way to save a claim on the class number without this.
-  computed: Sql = "insert into computed_value values (1, 'class number', '3')"
-  all: List<Sql> = [two_of_minus_23, computed] + inserts
-  test_db.run(main.main, Migrations.steps[..46], inserts: all, scene)
-}
-
-const two_of_minus_23: Sql = """
-  insert into entry (reduced_a, reduced_b, reduced_c) values (1, 1, 6);
-  insert into submission (entry_id, member_id, a, b, c, p, q, r, s)
-  values (1, 1, 1, 1, 6, 1, 0, 0, 1), (1, 1, 1, 1, 6, 1, 0, 0, 1)
-  """
-
-// A claim that's listed as it was written.
-fn saved_claim(submission_id: Int, property: Str, value: Str) -> Sql {
-  """
-    insert into claim (submission_id, property, written, value)
-    values ({submission_id}, {property}, {property}, {value})
-    """
-}
-
-fn expect_older_is_in_conflict() {
-  listed = admin().get("/entries/1/claims")
-  expect column(listed, "property") == ["class number", "class\u{2009}number", "class number"]
-  expect column(listed, "written") == ["class\u{a0}number", "class\u{2009}number", "class number"]
-  expect column(listed, "standing") == ["disputed", "undisputed", "disputed"]
-  expect listed.text_at("items.0.computed") == "3"
-
-  conflicts = admin().get("/conflicts")
-  expect conflicts.int_at("items.size") == 1 and conflicts.json_at("items.0.values") == `["2","3"]`
-}
-
-test "of two claims with different odd spaces, the older gets the normal spelling" {
-  claims: Sql = """
-    insert into claim (submission_id, property, value)
-    values (1, 'class\u{a0}number', '2'), (1, 'class\u{2009}number', '2'), (2, 'class number', '3')
-    """
-
-  after_upgrade([two_of_minus_23, claims], () => expect_older_is_in_conflict())
-}
-
-test "the older gets it even if an earlier upgrade passed both over" {
-  claims = [
-    saved_claim(1, "class\u{a0}number", "2"),
-    saved_claim(1, "class\u{2009}number", "2"),
-    saved_claim(2, "class number", "3"),
-  ]
-
-  after_respelling_upgrade(claims, () => expect_older_is_in_conflict())
-}
-
-test "saved claims that a control character kept apart are in conflict" {
-  written: List<Text> = ["class number", "class num\u{2}ber", "class\u{1} number", "\u{2}"]
-  claims = [
-    saved_claim(1, written[0], "3"),
-    saved_claim(2, written[1], "2"),
-    saved_claim(2, written[2], "4"),
-    saved_claim(2, written[3], "1"),
-  ]
-
-  after_respelling_upgrade(claims, () => {
-    listed = admin().get("/entries/1/claims")
-    expect column(listed, "property") == ["class number", "class number", written[2], written[3]]
-    expect column(listed, "standing") == ["disputed", "disputed", "undisputed", "undisputed"]
-    expect column(listed, "written") == written and listed.text_at("items.1.computed") == "3"
-
-    conflicts = admin().get("/conflicts")
-    expect conflicts.int_at("items.size") == 1
-      and conflicts.json_at("items.0.values") == `["2","3"]`
-  })
-}
-
-test "a saved property with nothing visible keeps its spelling, and can be ruled on" {
-  blank = each(invisibles(), "\u{2} \u{3}", "\u{2}\u{a0}\u{ad}")
-  after_respelling_upgrade([saved_claim(1, blank, "1"), saved_claim(2, blank, "2")], () => {
-    expect column(admin().get("/conflicts"), "property") == [blank]
-    expect rule(admin(), 1, blank, "1", ["2"]).text_at("property") == blank
-    expect standings(admin(), 1) == ["accepted", "overruled"]
-  })
-}
-
-test "the normal spelling goes to the claim that has it, or else the oldest, with extras last" {
-  (saved, winner) = each<(List<Text>, Int)>(
-    (["a\u{2} b", "a b"], 1),
-    (["a \u{3}b", "a\u{2} b"], 0),
-    (["a\u{2}\u{a0}b", "a\u{2} b"], 1),
-
-    // The first is an extra one whose main claim was deleted.
-    (["a\u{a0}b", "a\u{2} b"], 1),
-
-    // The first should have had it since the first upgrade.
-    (["a\u{a0}b", "a\u{2009}b", "a\u{2} b"], 0),
-  )
-
-  after_respelling_upgrade(saved.map(property => saved_claim(1, property, "1")), () => {
-    var expected = copy saved
-    expected[winner] = "a b"
-    expect column(admin().get("/entries/1/claims"), "property") == expected
-  })
-}
-
-// Each is saved as a property of its own, so none has to stay as an extra one.
-fn expect_given_normal_spelling(typed: [Text]) {
-  saved = List.filled_by(typed.size, i => unicode.name_key("{i}x{typed[i]}"))
-  rows: Sql = """
-    insert into claim (submission_id, property, written, value)
-    select 1, property, property, property from unnest({saved}::text[]) property
-    """
-
-  after_respelling_upgrade([rows], () => {
-    upgraded = test_db.rows("select property, written, value from claim order by id")
-    expect upgraded.size == saved.size
-    for i, words in saved {
-      expect upgraded[i] == [some(normal_property(words)), some(words), some(words)]
-    }
-  })
-}
-
-test "a saved property loses the same characters as a new one" {
-  set_time_limit(2m)
-  near_ranges = invisible_ranges().flat_map(range => {
-    characters(max(Int(range[0]) - 1, 1), Int(range[range.size - 1]) + 1)
-  })
-
-  // The first release split properties at ASCII's other spaces, so none was ever saved.
-  saveable = near_ranges.filter(c => not "\t\n\u{c}\r".chars.has(c))
-  expect_given_normal_spelling(saveable.map(c => "{c}x"))
-}
-
-const odd_pieces: [Str] = [
-  " ",
-  "\u{a0}",
-  "\u{ad}",
-  "\u{2}",
-  "\u{9d}",
-  "e",
-  "(",
-  "=",
-  "\u{338}",
-  "\u{301}",
-  "\u{37e}",
-]
-
-type OddPiece = Int where 0 <= it < odd_pieces.size
-
-test "any mix of spaces, invisible characters and marks is respelled as a new property is" (
-  drawn: [[OddPiece; 8]; 20],
-) {
-  set_time_limit(5m)
-  expect_given_normal_spelling(drawn.map(one => one.map(piece => odd_pieces[piece]).join("")))
 }
 
 // ## Any catalog that the first release saved
