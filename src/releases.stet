@@ -84,7 +84,7 @@ pub fn Release.new_steps(self) -> List<db.Step> {
 // Each step has its own release's spelling rule, in SQL. The latest, which is `new_normal` in
 // `respell_properties`, has to match `spelling.normal_property`, apart from case, which was folded
 // before anything was saved. Otherwise a saved claim and a new one could miss their conflict. So a
-// change to that function needs a new step here, and the tests of upgrades compare the two.
+// change to that function needs a new step here, and upgrades/spellings.tests compares the two.
 
 // Only ASCII spaces used to be collapsed. Where two current rulings now have one property, the
 // later stands. Where a submission's claims would, they keep the spellings that they have.
