@@ -3,7 +3,7 @@ import error
 import format
 import sql { Row }
 import server/db { Page, PageRequest }
-import ./access { Entries, Member }
+import ./access { Entries, Member, Notes }
 import ./entries { Entry }
 
 // Unlike a `Line`, it may be blank, since spaces are searched for like anything else.
@@ -38,26 +38,29 @@ pub fn among(
     every found in result.items { found.keeps_secrets_from(reader) }
   }
 
+  rows = matching(entries, access.notes_seen_by(reader), phrase)
+  page = db.page<Found>(rows, "id", wanted)
+  for found in page.items { found.check_shown_to(reader) }
+  page
+}
+
+fn matching(entries: sql.Rows<Entries>, notes: sql.Rows<Notes>, phrase: Phrase) -> sql.Rows<Found> {
   // Postgres can't hold a NUL, so nothing has one. It's sent a null instead, which matches nothing.
   lowered: Text? = if phrase.has(0) { none } else { phrase.lower_ascii() }
 
   // In the collation "C", `lower` only changes A to Z, whatever the database's locale is.
-  rows: sql.Rows<Found> = """
+  """
     select entry.*, count(*) as matches,
       array_remove(array_agg(distinct remark.private_author), null) as private_authors
     from {entries}
     join {access.live_submissions()} on submission.entry_id = entry.id
     join (
       select submission_id, text, case when visibility <> 'group' then member_id end as private_author
-      from {access.notes_seen_by(reader)}
+      from {notes}
       union all
       select submission_id, comment, null from {access.examples()}
     ) remark on remark.submission_id = submission.id
     where strpos(lower(remark.text collate "C"), {lowered}) > 0
     group by entry.id, entry.reduced_a, entry.reduced_b, entry.reduced_c, entry.discriminant
     """
-
-  page = db.page<Found>(rows, "id", wanted)
-  for found in page.items { found.check_shown_to(reader) }
-  page
 }

@@ -125,6 +125,26 @@ test "only its author finds a private note, and not once it's withdrawn" {
   })
 }
 
+// `among` never passes it another member's private note, so only this shows that the check in
+// `among` would learn of one.
+test "a search's SQL reports the author of each private note that it counts, and no others" {
+  with_server(() => {
+    (ann, bob, cy) = (join("ann"), join("bob"), join("cy"))  // They're members 2, 3 and 4.
+    _ = (submit(ann, 1, 0, 1), submit(bob, 1, 0, 1), submit(cy, 1, 0, 1), submit(ann, 1, 0, 2))
+    _ = (post_note(ann, 1, "private", "A hunch"), post_note(ann, 1, "private", "A hunch"))
+    _ = (post_note(bob, 2, "private", "A hunch"), post_note(bob, 2, "group", "A hunch"))
+    _ = (post_note(cy, 3, "private", "A proof"), post_note(cy, 3, "group", "A hunch"))
+    _ = post_example(ann, 4, 1, 0, comment: "A hunch")
+
+    with db.Pool = db.new_pool(), db.Db = test_db.of_scene() {
+      rows = matching(access.entries(), access.everyones_notes(), "hunch")
+      page = db.page<Found>(rows, "id", db.PageRequest { limit: 100 })
+      expect page.items.map(one => (one.entry.value.id, one.matches, one.private_authors))
+        == [(1, 5, [2, 3]), (2, 1, [])]
+    }
+  })
+}
+
 // These mean something to LIKE, a regular expression, SQL or a URL, or are alike in another case.
 const letters: [Str] = [
   "k",
