@@ -4,52 +4,17 @@
 The answers are checked with Python's own integers. Each form is made by scrambling a known reduced
 form, so nothing here reduces one.
 """
-import http.client
-import json
-import os
 import random
-import subprocess
-import time
+import sys
 from concurrent.futures import ThreadPoolExecutor
 
+sys.dont_write_bytecode = True
+from harness import ADMIN, add_members, call, post, read_all, run
+
 LIMIT = 10**9
-ADMIN = "the admin's token for this script"
 MEMBERS = 8
 SUBMISSIONS_EACH = 60
 CLASSES = [(1, 0, 1), (1, 1, 1), (2, 1, 3), (2, -1, 3), (2, 2, 3), (3, 2, 3), (LIMIT, LIMIT, LIMIT)]
-
-
-def call(token, method, path, body=None, status=200):
-    connection = http.client.HTTPConnection("127.0.0.1", int(os.environ["PORT"]), timeout=60)
-    headers = {"authorization": f"Bearer {token}", "content-type": "application/json"}
-    connection.request(method, path, None if body is None else json.dumps(body), headers)
-    reply = connection.getresponse()
-    text = reply.read()
-    connection.close()
-    assert reply.status == status, (method, path, reply.status, text[:200])
-    return json.loads(text) if text else None
-
-
-def post(token, path, body, status=201):
-    return call(token, "POST", path, body, status)
-
-
-def read_all(token, path):
-    page = call(token, "GET", path)
-    items = page["items"]
-    while page.get("next"):
-        page = call(token, "GET", f"{path}?after={page['next']}")
-        items += page["items"]
-    return items
-
-
-def wait_until_up():
-    for _ in range(600):
-        try:
-            return call(ADMIN, "GET", "/members")
-        except ConnectionError:
-            time.sleep(0.1)
-    raise AssertionError("the server didn't start")
 
 
 def value(form, point):
@@ -93,10 +58,7 @@ def contribute(seed, token):
 
 
 def members_at_once():
-    tokens = [
-        post(ADMIN, "/members", {"name": f"member {i}", "role": "member"})["token"]
-        for i in range(MEMBERS)
-    ]
+    tokens = add_members(MEMBERS)
     with ThreadPoolExecutor(MEMBERS) as pool:
         filed = {pair for pairs in pool.map(contribute, range(MEMBERS), tokens) for pair in pairs}
 
@@ -154,18 +116,4 @@ def longest_conflicts():
     assert [one["written"] for one in conflicts if one["entry_id"] == made[0]["entry_id"]] == expected
 
 
-def run(*checks):
-    with open("server.log", "w") as log:
-        settings = {**os.environ, "ADMIN_TOKEN": ADMIN}
-        server = subprocess.Popen([os.environ["PROGRAM"]], env=settings, stdout=log, stderr=log)
-        try:
-            wait_until_up()
-            for check in checks:
-                check()
-        finally:
-            server.terminate()
-            server.wait()
-
-
-if __name__ == "__main__":
-    run(members_at_once, longest_texts, longest_conflicts)
+run(members_at_once, longest_texts, longest_conflicts)

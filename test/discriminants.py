@@ -2,31 +2,17 @@
 """Times the built server on the largest class groups, and on thousands of checked claims."""
 import math
 import sys
-import time
 from concurrent.futures import ThreadPoolExecutor
 
 sys.dont_write_bytecode = True
-from catalog import ADMIN, MEMBERS, call, post, run
+from arithmetic import reduced_forms
+from harness import ADMIN, call, post, run
+
+CALLERS = 8
 
 
 def within(seconds, path):
-    began = time.monotonic()
-    reply = call(ADMIN, "GET", path)
-    took = time.monotonic() - began
-    assert took < seconds, (path, took)
-    return reply
-
-
-def reduced_forms(d):
-    """Goes by b and then a's divisors of ac, where the server goes by a and then b."""
-    found = []
-    for b in range(d % 2, math.isqrt(-d // 3) + 1, 2):
-        ac = (b * b - d) // 4
-        for a in range(max(b, 1), math.isqrt(ac) + 1):
-            if ac % a == 0:
-                c = ac // a
-                found += [(a, b, c), (a, -b, c)] if 0 < b < a < c else [(a, b, c)]
-    return sorted(found)
+    return call(ADMIN, "GET", path, within=seconds)
 
 
 def largest_discriminant():
@@ -48,9 +34,9 @@ def largest_discriminant():
         square = within(2, "/compose?a={a}&b={b}&c={c}&a2={a}&b2={b}&c2={c}".format(**form))
         assert square["order"] == order // math.gcd(order, 2)
 
-    with ThreadPoolExecutor(MEMBERS) as pool:
-        list(pool.map(work, range(MEMBERS)))
-    assert within(2, f"/discriminants/{d}")["missing"] == len(forms) - MEMBERS
+    with ThreadPoolExecutor(CALLERS) as pool:
+        list(pool.map(work, range(CALLERS)))
+    assert within(2, f"/discriminants/{d}")["missing"] == len(forms) - CALLERS
 
 
 def many_checked_claims():
@@ -74,5 +60,4 @@ def many_checked_claims():
     assert conflict["values"] == ["0", wrong["computed"]]
 
 
-if __name__ == "__main__":
-    run(largest_discriminant, many_checked_claims)
+run(largest_discriminant, many_checked_claims)

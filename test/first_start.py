@@ -1,9 +1,8 @@
 #!/usr/bin/env python3
 """Times the built server's first start on claims that an earlier release saved without checking.
 
-It needs psql, to save those. The right orders are worked out here, by Dirichlet's composition.
+It needs psql, to save those. The right orders come from arithmetic.py.
 """
-import math
 import os
 import random
 import subprocess
@@ -11,8 +10,8 @@ import sys
 import time
 
 sys.dont_write_bytecode = True
-from catalog import ADMIN, call, read_all, run
-from discriminants import reduced_forms
+from arithmetic import orders
+from harness import ADMIN, call, read_all, run, start_server
 
 PSQL = ["psql", "-XqAt", "-v", "ON_ERROR_STOP=1", os.environ["DATABASE_URL"]]
 
@@ -40,38 +39,6 @@ def save_unchecked(claims):
           select id, property, property, value from given join submission using (a, b, c) order by id;
         alter table claim enable trigger user;
         """)
-
-
-def reduce(a, b, d):
-    while True:
-        b = a - (a - b) % (2 * a)
-        c = (b * b - d) // (4 * a)
-        if a < c or (a == c and b >= 0):
-            return a, b, c
-        a, b = c, -b
-
-
-def compose(f, g, d):
-    """Rewrites g until its a is coprime to f's, and finds a b that both can be given."""
-    for x, y in ((x, n - x) for n in range(1, 100) for x in range(1, n + 1)):
-        a = g[0] * x * x + g[1] * x * y + g[2] * y * y
-        if math.gcd(x, y) == 1 == math.gcd(a, f[0]):
-            s = pow(x, -1, y) if y else 1
-            q = (x * s - 1) // y if y else 0
-            b = 2 * g[0] * x * q + g[1] * (x * s + q * y) + 2 * g[2] * y * s
-            return reduce(f[0] * a, b + a * (f[1] - b) * pow(a, -1, f[0]), d)
-
-
-def orders(d):
-    """The order of each primitive class of that discriminant."""
-    found = {}
-    for f in reduced_forms(d):
-        if f not in found and math.gcd(*f) == 1:
-            powers = [f]
-            while powers[-1][0] != 1:
-                powers.append(compose(powers[-1], f, d))
-            found |= {g: len(powers) // math.gcd(len(powers), k) for k, g in enumerate(powers, 1)}
-    return found
 
 
 def expect_checked_within(seconds):
@@ -110,7 +77,7 @@ def stop_part_way(wanted):
     print("begin; select id from entry where discriminant = -3 for update;", file=hold.stdin, flush=True)
     hold.stdout.readline()
 
-    server = subprocess.Popen([os.environ["PROGRAM"]], env={**os.environ, "ADMIN_TOKEN": ADMIN})
+    server = start_server()
     try:
         saved, since = count("computed_value"), time.monotonic()
         while saved < wanted:

@@ -1,12 +1,10 @@
 #!/usr/bin/env python3
 """Searches thousands of entries on the built server, with the longest texts and several members."""
 import sys
-import time
 from concurrent.futures import ThreadPoolExecutor
-from urllib.parse import urlencode
 
 sys.dont_write_bytecode = True
-from catalog import ADMIN, call, post, run
+from harness import ADMIN, add_members, post, read_all, run
 
 MEMBERS = 4
 ENTRIES_EACH = 500
@@ -15,15 +13,8 @@ LONGEST = "\U0001d53d" * 200
 
 def search(token, text):
     """Reads every page, and returns each entry that's found with its `matches`."""
-    found, after = [], ""
-    while after is not None:
-        began = time.monotonic()
-        page = call(token, "GET", "/entries?" + urlencode({"text": text, "after": after}))
-        took = time.monotonic() - began
-        assert took < 5, (text, took)
-        found += [(item["id"], item["matches"]) for item in page["items"]]
-        after = page.get("next")
-    return found
+    found = read_all(token, "/entries", {"text": text}, within=5)
+    return [(item["id"], item["matches"]) for item in found]
 
 
 def contribute(k, token):
@@ -41,10 +32,7 @@ def contribute(k, token):
 
 
 def thousands_of_entries():
-    tokens = [
-        post(ADMIN, "/members", {"name": f"member {k}", "role": "member"})["token"]
-        for k in range(MEMBERS)
-    ]
+    tokens = add_members(MEMBERS)
     with ThreadPoolExecutor(MEMBERS) as pool:
         entries = sorted(sum(pool.map(contribute, range(MEMBERS), tokens), []))
 
