@@ -39,14 +39,9 @@
     shown their withdrawn ones.
 
 ## Other rules
-**Forms and entries**
+**Forms and searches**
 - A reduced form has -a < b ≤ a ≤ c, and b ≥ 0 if a = c. Mirror images such as (2, 1, 3) and
   (2, -1, 3) are different entries, and so are multiples such as (1, 0, 1) and (2, 0, 2).
-- Each submission is a version of its own, even if it repeats another's coefficients.
-- Examples, notes and claims go on your own submission. To add to an entry, submit a version of it.
-- An entry's contributors are the members with a version of it that isn't withdrawn.
-- A draft is a title and its citations, which the whole group sees. Its text is kept elsewhere. The
-  whole group sees collections too.
 - A search's text may be all spaces, and its characters are counted as Unicode code points.
 
 **Withdrawals**
@@ -56,8 +51,6 @@
   number, rulings, citing drafts and collections, even when all of its versions are withdrawn.
 
 **Claims and rulings**
-- A claim is a property and its value, such as "class number" and "3", said of the whole equivalence
-  class. Two claims conflict if they give one property of one entry different values.
 - A claim's `standing` is `undisputed`, `disputed`, `accepted`, `overruled` or `withdrawn`.
 - Properties are free text, with no list. A submission has at most one claim on each.
 - In a property or a value, each run of spaces counts as one, and any Unicode space is a space. Values

@@ -1,36 +1,35 @@
 # Shared Quadratic Form Catalog
 
-A research group's catalog of positive definite binary quadratic forms, ax² + bxy + cy². It files
-each submitted form under the entry for its Gauss-reduced form, translates worked examples into that
-form's coordinates, and sends conflicting claims to an editor. An entry gathers its versions,
-contributors, examples, notes, claims, citing drafts and collections. It also lists a discriminant's
-classes, composes forms, and checks claims about class numbers and orders.
+This is a research group's catalog of positive definite binary quadratic forms, ax² + bxy + cy². The
+same form can be written in many ways, so two members may work on it without knowing. The catalog
+recognizes it by Gauss reduction, gathers their work in one place, and tells an editor when they
+disagree. It also lists a discriminant's classes, composes forms, and checks class numbers and orders.
 
-It's an HTTP service in Stet, with its data in Postgres 14 or later.
+- An **entry** is one class of equivalent forms, and is known by its reduced form.
+- A **version**, or submission, is a form as one member wrote it. Each submission is a new version,
+  even if it repeats another. An entry's **contributors** are the members who have a version of it that
+  they haven't withdrawn.
+- Examples, notes and claims go on a version of your own. An **example** is a point and the form's value
+  there, which the catalog translates into the reduced form's coordinates. A **note** is a text that's
+  either private or shared with the group.
+- A **claim** gives a value to a property of the whole class, as in "class number" is "3". Claims are in
+  **conflict** if they give one property of one entry different values.
+- A **ruling** is an editor's decision on one property of one entry. It accepts one value, and overrules
+  the claims whose values it rejects.
+- A **draft** is a paper's title and the versions that it cites, and a **collection** is a member's list
+  of entries. The whole group sees both.
 
-## Running it
+## Trying it
+The catalog is an HTTP service in Stet, and needs Postgres 14 or later to be installed. This command
+serves http://127.0.0.1:8080, on a development database that it starts by itself:
 
-    export ADMIN_TOKEN=$(openssl rand -hex 16)
-    stet run
+    ADMIN_TOKEN=only-for-trying-it-out stet run
 
-That serves http://127.0.0.1:8080 on a development database. For production, `stet release` builds
-a program that reads ADMIN_TOKEN, DATABASE_URL, HOST, PORT and HOSTS (the names it answers to).
-It upgrades the database as it starts. Stop older copies first, since their writes may then fail.
-The first start after an upgrade does two more things before it serves. These times were measured on
-four cores, with Postgres on the same machine.
-- It respells saved properties. That's one step, which begins again if it's stopped. It took 0.2 s for
-  20,630 claims that didn't change, and 10 s for 100,000 claims and 40,000 rulings that nearly all did.
-  The longest properties take 1.5 ms each.
-- It checks the saved claims that haven't been checked. That takes about 0.07 ms for each claim and
-  1 to 3 ms for each discriminant, or up to 50 ms for one that has a claim on its class number. With a
-  claim on the order of each of the 20,630 classes of -99,959,471, the whole start took 1.7 s. It saves
-  each property of each discriminant as it's done, so a start that's stopped here loses under 2 s of
-  work, and the next goes on from there.
+Once it's listening, run these in another shell. They add a member, submit one class in two ways, add
+an example to the first version, and show the entry. The numbers in the paths assume a new catalog.
 
-In another shell with the same ADMIN_TOKEN, add a member and submit one class in two ways:
-
-    api() { curl -s "127.0.0.1:8080$1" -H "Authorization: Bearer $TOKEN" ${2:+--json "$2"}; echo; }
-    TOKEN=$ADMIN_TOKEN
+    api() { curl -s "127.0.0.1:8080$1" -H "Authorization: Bearer $TOKEN" ${2:+--json} ${2:+"$2"}; echo; }
+    TOKEN=only-for-trying-it-out
     TOKEN=$(api /members '{"name": "ann", "role": "member"}' | sed 's/.*"token":"\([^"]*\)".*/\1/')
 
     api /submissions '{"a": 6, "b": 5, "c": 2}'
@@ -38,38 +37,38 @@ In another shell with the same ADMIN_TOKEN, add a member and submit one class in
     api /submissions/1/examples '{"point": {"x": 1, "y": 2}}'
     api /entries/1
 
-Both reduce to (2, -1, 3), and share entry 1. The example gives 24 at (1, 2), and the reduced form
-gives 24 at its `reduced_point`, (3, -1). A submission's `substitution` is the way there:
+Both forms reduce to (2, -1, 3), so they share entry 1. The example gives 24 at (1, 2), and the reduced
+form gives 24 at its `reduced_point`, (3, -1). A submission's `substitution` is the way there:
 form(x, y) = reduced(px + qy, rx + sy), with ps - qr = 1.
 
 ## Routes
-All but `GET /healthz` need a bearer token. Bodies are JSON, and a field with `?` is optional.
+Every route but `GET /healthz` needs a bearer token. Bodies are JSON, and a field with `?` is optional.
 
 | Route | Body | What it does |
 |-|-|-|
 | `POST /members` | `name`, `role` (`member` or `editor`) | Admin only. Returns the member's token |
 | `POST /members/:id/token` | | Admin only. Replaces it |
-| `GET /members` | | |
+| `GET /members` | | Lists the members and their roles |
 | `GET /lookup?a=&b=&c=` | | Reduces a form and finds its entry, without saving it |
 | `POST /submissions` | `a`, `b`, `c` | Files a version under its entry |
 | `GET /submissions`, `/submissions/:id` | | Lists your own, or shows anyone's |
 | `POST /submissions/:id/withdrawal` | | Withdraws your own |
-| `POST /submissions/:id/examples` | `point` (`x`, `y`), `value`?, `comment`? | A wrong `value` gets 422 |
-| `POST /submissions/:id/notes` | `text`, `visibility` (`private` or `group`) | |
-| `POST /submissions/:id/claims` | `property`, `value` | |
+| `POST /submissions/:id/examples` | `point` (`x`, `y`), `value`?, `comment`? | Adds an example. A wrong `value` gets 422 |
+| `POST /submissions/:id/notes` | `text`, `visibility` (`private` or `group`) | Adds a note |
+| `POST /submissions/:id/claims` | `property`, `value` | Adds a claim |
 | `DELETE /examples/:id`, `/notes/:id`, `/claims/:id` | | Deletes your own |
 | `GET /examples`, `/notes`, `/claims` | | Lists your own, oldest first, even on withdrawn versions |
-| `GET /entries` | | Takes `?discriminant=`, and `?text=` to search |
+| `GET /entries` | | Lists the entries. Takes `?discriminant=`, and `?text=` to search |
 | `GET /entries/:id` | | Shows the entry, its `order` and `inverse`, and the first page of each list below |
 | `GET /entries/:id/LIST` | | `versions`, `contributors`, `examples`, `notes`, `claims`, `rulings`, `drafts` or `collections` |
 | `GET /discriminants/:d` | | Gives its `class_number` and `structure`, and counts its classes in `total` and `missing` |
 | `GET /discriminants/:d/classes` | | Lists its classes, by a and then b. Takes `?missing=true` |
 | `GET /compose?a=&b=&c=&a2=&b2=&c2=` | | Composes two forms, and gives an item of that list |
 | `GET /conflicts` | | Editors only. Lists the properties in dispute, with their `values` |
-| `POST /entries/:id/rulings` | `property`, `accepted`, `rejected` (a list), `reason` | Editors only |
-| `POST /drafts`, `/collections` | `title` | |
-| `GET /drafts`, `/drafts/:id`, `/drafts/:id/citations` | | |
-| `GET /collections`, `/collections/:id`, `/collections/:id/entries` | | |
+| `POST /entries/:id/rulings` | `property`, `accepted`, `rejected` (a list), `reason` | Editors only. Rules on a property |
+| `POST /drafts`, `/collections` | `title` | Starts an empty one |
+| `GET /drafts`, `/drafts/:id`, `/drafts/:id/citations` | | Lists the drafts, shows one, or lists what it cites |
+| `GET /collections`, `/collections/:id`, `/collections/:id/entries` | | Does the same for collections |
 | `PUT` or `DELETE /drafts/:id/citations/:submission_id` | | Cites a version, or stops |
 | `PUT` or `DELETE /collections/:id/entries/:entry_id` | | Collects an entry, or stops |
 | `DELETE /drafts/:id`, `/collections/:id` | | Deletes your own |
@@ -96,7 +95,7 @@ comment. Nothing else is searched. The list keeps its order and its paging, and 
 `discriminant` too.
 
 - Each entry that's found has `matches`, the number of its notes and comments that contain the text,
-  over all of its versions. Each counts once, however often it has the text.
+  over all of its versions. Each counts once, however often it has the text. Only a search has `matches`.
 - Your own private notes are searched, and nobody else's. What has been deleted, or is on a withdrawn
   version, isn't found.
 - The text may be anywhere, even inside a word. The case of A to Z is ignored, and every other
@@ -137,89 +136,52 @@ primitive if its coefficients have no common factor.
   tells the catalog that "h(D)" is the "class number", so a claim on "h(D)" isn't checked.
 
 ## How sure it is
-**Proved,** of the arithmetic in src/forms.stet, for every input within the limits:
-- A form passes the test for being positive definite exactly when it's positive except at the origin.
-- Reduction ends without overflow, and gives a reduced form and a substitution of determinant one
-  that turns it back into the submitted form.
-- Two forms have the same reduced form exactly when they're equivalent, by a substitution of any size.
-- An example's value is exact, and its translation gives the same integer, without overflow.
-  Different points stay different.
+What's **proved** holds for every input within the limits. What's **kept by the database** is checked at
+each commit, whichever route or program writes. What's **only tested** has been tried on chosen and
+generated cases, and that goes for every route's SQL and for anything that isn't listed here.
 
-**Proved,** of the arithmetic in src/classes.stet and src/class_group.stet, for every discriminant in
-range:
-- The list that's worked out for it has all of its reduced forms and nothing else, by a and then b.
-  Each of its forms reduces to exactly one of those.
-- Any two of its primitive classes compose without overflow, to a primitive reduced form of the same
-  discriminant. That's their composition in Gauss's sense, and it's the same however the two are
-  written or ordered.
+| Rule | How sure it is |
+|-|-|
+| Forms share an entry exactly when they're equivalent | It's **proved** that reduction ends without overflow, that its substitution is right, and that two forms have the same reduced form exactly when they're equivalent. The **database** keeps one entry for each reduced form, and checks that each version's substitution leads to its entry. Looking a form up is **only tested**. |
+| A translated example gives the same integer | This is **proved**, without overflow, and so is that different points stay different. The **database** also checks the value in both forms. |
+| A bad or oversized input is refused | It's **proved** that a form passes the test for being positive definite exactly when it's positive except at the origin. Reading a request and refusing an oversized one are **only tested**. |
+| A withdrawal breaks no citation or collection | It's **proved** that a withdrawal can't reach a citation, a collected entry or a note, and that only their own routes change drafts and collections. The **database** never lets a submitted form change or go, a citation or a collected entry point elsewhere, or a withdrawal be undone or redated. That a draft still shows a withdrawn citation is **only tested**. |
+| Only its author is shown a private note | This is **checked on every call** that adds or lists notes, and a reply that would break it becomes a 500. It's **proved** that only those routes, deleting and searching reach notes. The **database** keeps a note on its author's own version, and never lets it change. That no count, order or refusal gives one away is **only tested**, and nothing checks how long a reply takes. |
+| Only its author finds a private note | A search is **checked on every call**, and becomes a 500 if its SQL reports that it counted another member's private note. That the SQL reports each one is **only tested**, so this rule isn't proved. |
+| Nobody changes another member's work | It's **proved** that only submitting and withdrawing change submissions, that a withdrawal writes once and only after finding that the submission is the caller's, and that only a ruling gets the right to change other members' claims. That each statement changes just the right rows is **only tested**. |
+| Only an editor overrules a claim | The **database** only lets a ruling on a claim's own entry, property and value overrule or restore it, so a computed value never does. It keeps each ruling on record, in the name of an editor or the admin, and current until a later one replaces it. It lets nobody's role change. |
+| Conflicting claims reach an editor, who can settle them | This is **only tested**, and so are how properties are compared and what standing a claim has. |
+| A claim is quoted as it was written | The **database** never lets `written` change, and only an upgrade can respell a property or a value. That `written` is what was sent is **only tested**. |
+| A discriminant's list has all of its classes, and nothing else | This is **proved** of the list that's worked out, with its order, and each form reduces to exactly one in the list. Merging it with the catalog's entries, and sorting and paging that in SQL, are **only tested**. |
+| Composition is exact | It's **proved** that two primitive classes of a discriminant in range compose, in Gauss's sense and without overflow, to a primitive reduced form of that discriminant. It's the same however the two are written or ordered. |
+| Orders, inverses, class numbers and structures are right | This is **only tested**, against Dirichlet's method and a group's laws. The **database** checks that a new claim has a computed value if it needs one, but not that the value is right. |
+| A search finds just what has the text | This is **only tested**. |
+| Withdrawn work stays readable by its author alone | This is **only tested**. |
+| An upgrade loses no claim or ruling | This is **only tested**, from each earlier layout of the database, and on generated catalogs from the first. |
 
-Orders, inverses, class numbers and structures are only tested. So are the routes, which read the
-forms from a request, and merge the list with the catalog's entries, sort it and page it in SQL.
+The proofs about routes know which functions are called, and not what their SQL does. They trust that
+sign-in names the right caller, and that each function in src/access.stet gives just the rows that it
+does today. They also trust the server library, which saves the reply to a write that has an
+`Idempotency-Key`, to repeat it only to the same member. A repeat skips the check for private notes.
 
-**Proved,** of what the routes can reach, in src/submissions.stet, src/notes.stet, src/search.stet and
-src/main.stet:
-- A withdrawal removes no citation or collected entry, and neither reads nor changes a note. It writes
-  once, and only after finding that the submission is the caller's.
-- Only the routes that add or delete them can change drafts, collections and what they hold. Only
-  submitting and withdrawing can change submissions.
-- Only a ruling can change another member's claims. That a computed value never overrules a claim
-  isn't proved, but the database only lets a ruling overrule one (see below).
-- The only ways to the saved notes are adding one, deleting one, listing your own, listing an entry's
-  and searching.
-- Adding or listing notes never shows you another member's private note, whatever has been withdrawn.
-  That's checked on every call, and a reply that would have one becomes a 500.
-- A search is checked on every call too, and becomes a 500 if its SQL reports that it counted another
-  member's private note. That the SQL reports every one is only tested, so it isn't proved that a
-  search keeps private notes hidden.
+## Running it for a group
+`stet release` builds a program that reads ADMIN_TOKEN, DATABASE_URL, HOST, PORT and HOSTS, which lists
+the names that it answers to. Give it a token that nobody could guess, as `openssl rand -hex 16` makes.
 
-These proofs know which functions are called, and not what their SQL does. So these are only tested:
-that a withdrawal marks the right submission, that a draft still shows a withdrawn citation, and that
-no count, order or refusal gives a private note away. Nothing checks how long a reply takes.
+The program upgrades the database as it starts. Stop older copies first, since their writes may then
+fail. The first start after an upgrade does two more things before it serves. These times were measured
+on four cores, with Postgres on the same machine.
+- It respells saved properties. That's one step, which begins again if it's stopped. It took 0.2 s for
+  20,630 claims that didn't change, and 10 s for 100,000 claims and 40,000 rulings that nearly all did.
+  The longest properties take 1.5 ms each.
+- It checks the saved claims that haven't been checked. That takes about 0.07 ms for each claim and
+  1 to 3 ms for each discriminant, or up to 50 ms for one that has a claim on its class number. With a
+  claim on the order of each of the 20,630 classes of -99,959,471, the whole start took 1.7 s. It saves
+  each property of each discriminant as it's done, so a start that's stopped here loses under 2 s of
+  work, and the next goes on from there.
 
-The proofs also trust three things:
-- Sign-in names the right caller.
-- Each function in src/access.stet gives just the table and the rights that it does today. A new way
-  to a table doesn't compile until it's listed in src/main.stet.
-- The server library repeats a reply only to the member who first got it. It saves the reply to a write
-  that has an `Idempotency-Key`, even a private note, and a repeat skips the check above.
-
-**Checked by the database at each commit,** whichever route or program writes (src/database.stet):
-- Each reduced form has at most one entry, a submission's substitution leads to its entry's form, and
-  an example has the same value in both forms.
-- A submitted form is never changed or deleted, so a citation always has one to show. A citation or a
-  collected entry is never pointed elsewhere. A withdrawal is never undone or redated.
-- A note is on its author's own submission, and never changes, so a private one never becomes shared.
-- A ruling is in the name of an editor or the admin, and nobody's role changes. It stays on record,
-  and is current until a later one on the same entry and property replaces it.
-- A claim's `written` never changes, and nor do its property and value, unless a migration lifts that
-  rule. It's only overruled or restored by a ruling on its own entry, property and value.
-- A new claim on "class number" or "order" has a computed value saved beside it, if its entry is
-  primitive and in range. The database doesn't check that the value is right.
-
-**Only tested:** the rest of the routes and their SQL. That covers finding a form's entry, refusing
-oversized input, who may change what, what each list shows, what a search finds, how properties are
-compared and quoted, upgrades, and conflicts and standings, including that a ruling displaces a
-computed value.
-- src/class_group.tests compares composition and orders with Dirichlet's method for small
-  discriminants, and tries the group's laws and structure on generated ones of any size in range.
-- src/claims.tests tries every Unicode character in a property, for whether it's invisible or a space.
-- src/model.tests compares every list of an entry, a draft or a collection, each member's own lists,
-  the conflicts and searches with a plain model, after generated steps. Others try each change to a
-  member's work first.
-- src/search.tests compares searches with a plain scan, on generated texts of awkward characters. One
-  of its tests needs a Postgres that was built with ICU, as the usual packages are.
-- src/notes.tests checks that a member, an editor and the admin get the same replies, byte for byte,
-  whether or not a private note exists, before and after a withdrawal. It doesn't have the admin sign
-  in as the author.
-- src/main.tests tries each route but the admin's two as a member and as an editor, and searches for
-  requests that break a rule of the database. The gate tries 12 seeds, and `slow/search.sh` all 128.
-  It also looks in each route's replies for another member's withdrawn comment or claim.
-- src/database.tests upgrades generated catalogs from the first release. No claim or ruling is lost,
-  the accepted claims are those that the rulings accept, and each conflict can be settled. It
-  also checks that an upgrade takes the same spaces and invisible characters out of a property as the
-  server does, and gives exactly one of a submission's spellings the normal one.
-- test/catalog.py runs the built server with eight members at once, and the largest inputs.
-- test/discriminants.py times it on a group of 20,630 classes, and with 5,000 checked claims.
-- test/first_start.py times its first start on unchecked claims about large groups, compares each value
-  with Dirichlet's method, and kills one start part way. It needs psql.
-- test/search.py searches 2,000 entries that have the longest comments, while four members write.
+## Working on it
+NOTES.md has the rules that a change has to keep. `stet prove` proves the claims in the code, and
+`stet test --scripts` runs the tests, and then the scripts in test/, which give the built server its
+largest inputs. They need psql, and a Postgres that was built with ICU, as the usual packages are. After
+changing a route or a rule, also run `slow/search.sh`, which looks longer for a request that breaks one.
